@@ -1,0 +1,23 @@
+# Notes
+
+## Open questions for the owner
+- **What does the store's product file look like?** The spec names its contents, and not its layout.
+  The checker reads a layout of its own, which README.md gives, so the store's export has to match it.
+- **Which price does the till charge?** The checker takes it to be the price with the highest
+  minimum quantity that the customer reaches, even where that's dearer. A promotion replaces only the
+  regular price that has the same minimum. Of two such promotions on one day, the lower is charged.
+- **When is a pack count implausible?** The spec gives no figures. The checker doubts a count below 2
+  or above 1,000, a pack that's over 5% lighter or over 25% heavier than its contents, and a pack
+  whose regular price is no more than that of one of the things in it.
+- **Are there mixed packs?** The checker takes each pack to hold one product. A kit of different
+  products has no unit price, so it's listed as a single.
+
+## Rules that must always hold
+1. A bulk offer is listed when it costs more per unit than a looser way to buy the same goods, and
+   only then. The smallest fraction of a centavo counts, and a tie doesn't.
+2. Two prices are compared only on days when the till would charge both.
+3. A pack that contains itself, directly or through others, is reported and never priced.
+4. A pack's base units are its count times the base units of what it holds.
+5. A barcode with one mistyped digit never passes, and a correct barcode is never called bad.
+6. A barcode that rings up two products is reported, however many zeros it's padded with.
+7. A file that couldn't be read in full never gets a clean report.
