@@ -1,0 +1,20 @@
+test "an amount has a comma or a point, and up to two decimals" {
+  expect parse(each("3,50", "3.50", "3,5", "03,50")) == 350
+  expect parse("12") == 1200
+  expect parse("0,05") == 5
+}
+
+test "anything else is refused, and never rounded" {
+  expect parse(
+    each("", ",50", "3,", "3,499", "1.250", "1.250,00", "-1", "+1", "1e2", "3,é", "R$ 3")
+  ) is none
+}
+
+test "the largest amount is read, and the next is refused" {
+  expect parse("92233720368547758,07") == Int.max_value()
+  expect parse("92233720368547758,08") is none
+}
+
+test "every amount reads back" (centavos: Centavos) {
+  expect parse("{centavos / 100},{(centavos % 100).zero_pad(2)}") == centavos
+}
