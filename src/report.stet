@@ -1,0 +1,60 @@
+// Runs every check, and puts what they find into words.
+import printf
+import ./catalog { Catalog }
+
+pub table Verdict | exit_code: u8 {
+  clean           | 0
+  has_problems    | 1
+  incomplete      | 2
+}
+
+pub data Report { text: Text, verdict: Verdict }
+
+// One problem, which has a headline and may have lines of detail below it.
+data Finding { headline: Text, details: List<Text> = [] }
+
+data Section { title: Text, findings: List<Finding> }
+
+pub fn check(catalog: Catalog) -> Report {
+  // A file that couldn't be read in full, or that came out empty, never gets a clean report.
+  claim (result.verdict == :incomplete)
+    == (catalog.bad_lines.size > 0 or catalog.products.size == 0)
+
+  sections = [Section { title: "Lines that were left out", findings: bad_lines(catalog) }]
+  problem_count = sections.sum(section => section.findings.size)
+  verdict: Verdict = if not catalog.bad_lines.is_empty() or catalog.products.is_empty() {
+    :incomplete
+  } else if problem_count > 0 {
+    :has_problems
+  } else {
+    :clean
+  }
+
+  Report { text: render(sections) + summary(catalog, problem_count), verdict }
+}
+
+fn render(sections: [Section]) -> Text {
+  var text = ""
+  for section in sections {
+    if section.findings.is_empty() { continue }
+    text.add("{section.title} ({section.findings.size.with_commas()})\n")
+    for finding in section.findings {
+      text.add("  {printf.replace_control_chars(finding.headline)}\n")
+      for detail in finding.details { text.add("    {printf.replace_control_chars(detail)}\n") }
+    }
+
+    text.add("\n")
+  }
+
+  text
+}
+
+fn summary(catalog: Catalog, problem_count: Int) -> Text {
+  if catalog.products.is_empty() { return "The file has no products, so nothing was checked.\n" }
+  products = catalog.products.size.with_noun("product", "products")
+  "Checked {products}: {problem_count.with_noun("problem", "problems")}.\n"
+}
+
+fn bad_lines(catalog: Catalog) -> List<Finding> {
+  catalog.bad_lines.map(bad => Finding { headline: "line {bad.line}: {bad.reason}" })
+}
