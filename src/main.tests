@@ -45,3 +45,9 @@ test "a reader that goes away ends the tool with 141" with scenarios {
     expect process.wait_for_exit(1m) == 141
   })
 }
+
+test "a problem exits with 1" with scenarios {
+  with_tool(() => {
+    expect run_command("-", input: "single;A;Sal\nbarcode;A;1").exit_code == 1
+  })
+}

@@ -1,6 +1,7 @@
 // Runs every check, and puts what they find into words.
 import printf
-import ./catalog { Catalog }
+import ./barcodes
+import ./catalog { Catalog, Product }
 
 pub table Verdict | exit_code: u8 {
   clean           | 0
@@ -20,7 +21,12 @@ pub fn check(catalog: Catalog) -> Report {
   claim (result.verdict == :incomplete)
     == (catalog.bad_lines.size > 0 or catalog.products.size == 0)
 
-  sections = [Section { title: "Lines that were left out", findings: bad_lines(catalog) }]
+  sections = [
+    Section { title: "Lines that were left out", findings: bad_lines(catalog) },
+    Section { title: "Bad barcodes", findings: bad_barcodes(catalog) },
+    Section { title: "Shared barcodes", findings: shared_barcodes(catalog) },
+  ]
+
   problem_count = sections.sum(section => section.findings.size)
   verdict: Verdict = if not catalog.bad_lines.is_empty() or catalog.products.is_empty() {
     :incomplete
@@ -58,3 +64,27 @@ fn summary(catalog: Catalog, problem_count: Int) -> Text {
 fn bad_lines(catalog: Catalog) -> List<Finding> {
   catalog.bad_lines.map(bad => Finding { headline: "line {bad.line}: {bad.reason}" })
 }
+
+fn bad_barcodes(catalog: Catalog) -> List<Finding> {
+  catalog.barcodes.filter_map(barcode => {
+    reason: Text = match try barcodes.fault(barcode.text) {
+      :not_digits => "isn't all digits"
+      :wrong_length => "doesn't have 8, 12, 13 or 14 digits"
+      :wrong_check_digit(expected) => "should have the check digit {expected}"
+    }
+
+    product = catalog.products[barcode.product]
+    Finding { headline: "line {barcode.line}: {barcode.text} on {label(product)} {reason}" }
+  })
+}
+
+fn shared_barcodes(catalog: Catalog) -> List<Finding> {
+  barcodes.shared(catalog.barcodes).map(group => Finding {
+    headline: "{group[0].text} rings up more than one product",
+    details: group.map(
+      barcode => "line {barcode.line}: {label(catalog.products[barcode.product])}"
+    ),
+  })
+}
+
+fn label(product: Product) -> Text { "{product.code} ({product.item.name})" }

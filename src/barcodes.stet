@@ -1,0 +1,77 @@
+// Checks GS1 barcodes: EAN-8, UPC-A, EAN-13, and the GTIN-14 (DUN-14) of a case.
+import ./catalog { Barcode }
+
+pub type Fault = not_digits | wrong_length | wrong_check_digit(expected: Int)
+
+// GS1 weighs the digits 1, 3, 1, 3 and so on, starting from the check digit at the right.
+spec fn weighted_sum(digits: [u8], size: Int) -> Int {
+  last = digits.last() else return 0
+  weight = if (size - digits.size) % 2 == 0 { 1 } else { 3 }
+  weighted_sum(digits[..digits.size - 1], size) + weight * (Int(last) - 48)
+}
+
+spec fn is_gtin(text: [u8]) -> Bool {
+  (text.size is 8 | 12 | 13 | 14)
+    and text.all(byte => '0' <= byte <= '9')
+    and weighted_sum(text, text.size) % 10 == 0
+}
+
+pub fn fault(text: [u8]) -> Fault? {
+  claim (result is none) == is_gtin(text)
+
+  if not text.all(byte => byte.is_digit()) { return :not_digits }
+  if text.size is not 8 | 12 | 13 | 14 { return :wrong_length }
+  expected = check_digit(text[..text.size - 1])
+  if Int(text[text.size - 1]) - Int('0') == expected { none } else { :wrong_check_digit(expected) }
+}
+
+fn check_digit(body: [u8]) -> Int {
+  require body.all(byte => byte.is_digit())
+  claim 0 <= result <= 9 and (weighted_sum(body, body.size + 1) + result) % 10 == 0
+
+  var sum = 0
+  for at, byte in body {
+    invariant sum >= 0 and sum == weighted_sum(body[..at], body.size + 1)
+
+    digit = Int(byte) - Int('0')
+    sum += if (body.size - at) % 2 == 1 { 3 * digit } else { digit }
+  }
+
+  (10 - sum % 10) % 10
+}
+
+pub proof fn one_typo_never_passes(right: [u8], typed: [u8], at: Size) {
+  require typed.size == right.size, at < right.size, typed[at] != right[at]
+  require every i in 0..right.size { i == at or typed[i] == right[i] }
+  claim if fault(right) is none { fault(typed) is not none }
+
+  typo_shifts_sum(right, typed, at, right.size)
+}
+
+proof fn typo_shifts_sum(right: [u8], typed: [u8], at: Size, size: Int) {
+  require typed.size == right.size
+  require every i in 0..right.size { i == at or typed[i] == right[i] }
+  claim weighted_sum(typed, size) - weighted_sum(right, size)
+    == if at >= right.size {
+      0
+    } else if (size - at - 1) % 2 == 0 {
+      Int(typed[at]) - Int(right[at])
+    } else {
+      3 * (Int(typed[at]) - Int(right[at]))
+    }
+
+  if right.size > 0 {
+    typo_shifts_sum(right[..right.size - 1], typed[..typed.size - 1], at, size)
+  }
+}
+
+// Tills pad a barcode to 14 digits, so zeros at the front don't tell two of them apart.
+fn without_padding(text: Str) -> Text { text[text.skip(0, "0")..] }
+
+// Returns the lines of each barcode that rings up more than one product.
+pub fn shared(barcodes: [Barcode]) -> List<List<Barcode>> {
+  barcodes
+    .group_by(barcode => without_padding(barcode.text))
+    .values()
+    .filter(group => group.any(barcode => barcode.product != group[0].product))
+}
