@@ -2,6 +2,7 @@
 import printf
 import ./barcodes
 import ./catalog { Catalog, Product }
+import ./packs { Reduction }
 
 pub table Verdict | exit_code: u8 {
   clean           | 0
@@ -21,10 +22,16 @@ pub fn check(catalog: Catalog) -> Report {
   claim (result.verdict == :incomplete)
     == (catalog.bad_lines.size > 0 or catalog.products.size == 0)
 
+  reductions = packs.reduce(catalog.products)
   sections = [
     Section { title: "Lines that were left out", findings: bad_lines(catalog) },
     Section { title: "Bad barcodes", findings: bad_barcodes(catalog) },
     Section { title: "Shared barcodes", findings: shared_barcodes(catalog) },
+    Section { title: "Packs that contain themselves", findings: looping_packs(catalog.products) },
+    Section {
+      title: "Other packs that can't be priced",
+      findings: unreduced_packs(catalog.products, reductions),
+    },
   ]
 
   problem_count = sections.sum(section => section.findings.size)
@@ -85,6 +92,31 @@ fn shared_barcodes(catalog: Catalog) -> List<Finding> {
       barcode => "line {barcode.line}: {label(catalog.products[barcode.product])}"
     ),
   })
+}
+
+fn looping_packs(products: [Product]) -> List<Finding> {
+  packs.loops(products).map(members => {
+    path = (members + [members[0]]).map(member => copy products[member].code).join(" > ")
+    about(products[members[0]], "contains itself, so it isn't priced: {path}")
+  })
+}
+
+fn unreduced_packs(products: [Product], reductions: [Reduction?]) -> List<Finding> {
+  packs.obstacles(products, reductions).filter_map(((pack, obstacle)) => {
+    reason: Text = match obstacle {
+      :on_loop => return none  // It's listed with its loop.
+      :unknown_contents(code) => "holds {code}, which isn't in the file"
+      :empty => "has a count of 0"
+      :too_many_units => "holds more base units than can be counted"
+      :holds_unreduced(inner) => "holds {products[inner].code}, which can't be priced"
+    }
+
+    about(products[pack], reason)
+  })
+}
+
+fn about(product: Product, problem: Str) -> Finding {
+  Finding { headline: "line {product.line}: {label(product)} {problem}" }
 }
 
 fn label(product: Product) -> Text { "{product.code} ({product.item.name})" }

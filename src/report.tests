@@ -28,3 +28,22 @@ test "bad and shared barcodes are listed" {
       "    line 4: CASE (Caixa)",
     ]
 }
+
+test "packs that can't be reduced are listed with the reason" {
+  expect findings([
+    "pack;A;Fardo;;6;B",
+    "pack;B;Caixa;;4;A",
+    "pack;C;Palete;;50;B",
+    "pack;D;Fardo;;6;GONE",
+    "single;CAN;Lata",
+    "pack;E;Fardo;;0;CAN",
+  ])
+    == [
+      "Packs that contain themselves (1)",
+      "  line 1: A (Fardo) contains itself, so it isn't priced: A > B > A",
+      "Other packs that can't be priced (3)",
+      "  line 3: C (Palete) holds B, which can't be priced",
+      "  line 4: D (Fardo) holds GONE, which isn't in the file",
+      "  line 6: E (Fardo) has a count of 0",
+    ]
+}

@@ -1,0 +1,149 @@
+// Reduces each pack to its base units, and finds the packs that contain themselves.
+import graph
+import ./catalog { Product }
+import ./records { Positive }
+
+// A product is `units` of the single `base`, inside `depth` layers of packaging.
+pub data Reduction { base: Size, units: Positive, depth: Int }
+
+// Why a pack has no reduction, and so no unit price.
+pub type Obstacle =
+  | on_loop
+  | unknown_contents(code: Text)
+  | empty
+  | too_many_units
+  | holds_unreduced(inner: Size)
+
+pub spec fn are_right(products: [Product], reductions: [Reduction?]) -> Bool {
+  reductions.size == products.size and every at in 0..products.size {
+    if reductions[at] is some(reduction) { is_right(products[at], at, reduction, reductions) }
+  }
+}
+
+spec fn is_right(
+  product: Product,
+  at: Int,
+  reduction: Reduction,
+  reductions: [Reduction?],
+) -> Bool {
+  match product.contents {
+    :single => reduction.base == at and reduction.units == 1 and reduction.depth == 0
+    :pack(count, inner) => inner < reductions.size
+      and reductions[inner] is some(held)
+      and reduction.base == held.base
+      and reduction.units == count * held.units
+      and reduction.depth == held.depth + 1
+    :unknown(_) => false
+  }
+}
+
+// Returns each product's reduction, if it has one.
+pub fn reduce(products: [Product]) -> List<Reduction?> {
+  claim are_right(products, result)
+
+  var reductions = List<Reduction?>.filled(products.size, none)
+
+  // This order has each pack after what it holds, except on a loop.
+  for node in nesting(products).strongly_connected_components().order {
+    invariant are_right(products, reductions)
+
+    at = Size(node)
+    if reductions[at] is not none { continue }
+    reductions[at] = match products[at].contents {
+      :single => Reduction { base: at, units: 1, depth: 0 }
+      :pack(count, inner) => wrap(reductions[inner], count)
+      :unknown(_) => none
+    }
+  }
+
+  reductions
+}
+
+fn wrap(contents: Reduction?, count: Int) -> Reduction? {
+  held = try contents
+  units = try Positive.of(try count.checked_mul(held.units))
+  Reduction { base: held.base, units, depth: held.depth + 1 }
+}
+
+fn nesting(products: [Product]) -> graph.Graph {
+  graph.Graph.of(products, (edges, product) => {
+    if product.contents is :pack(_, inner) { edges.add(inner) }
+  })
+}
+
+// Returns the packs on each loop. Each holds the next, and the last holds the first.
+pub fn loops(products: [Product]) -> List<List<Size>> {
+  var found = List<List<Size>>(), seen = Set<Int>()
+  for first, cycle in nesting(products).cycles() {
+    if cycle is not some(id) or seen.has(id) { continue }
+    seen.add(id)
+    var members: List<Size> = [first]
+    while products[members[members.size - 1]].contents is :pack(_, inner) and inner != first {
+      members.push(inner)
+    }
+
+    found.push(members)
+  }
+
+  found
+}
+
+// Returns each pack that has no reduction, and why.
+pub fn obstacles(products: [Product], reductions: [Reduction?]) -> List<(Size, Obstacle)> {
+  cycles = nesting(products).cycles()
+  var found = List<(Size, Obstacle)>()
+  for at, product in products {
+    if reductions[at] is not none { continue }
+    obstacle: Obstacle = match product.contents {
+      :single => panic("a single is always reduced")
+      :unknown(code) => :unknown_contents(code)
+      :pack(_, _) if cycles[at] is not none => :on_loop
+      :pack(0, _) => :empty
+      :pack(_, inner) if reductions[inner] is none => :holds_unreduced(inner)
+      :pack(_, _) => :too_many_units
+    }
+
+    found.push((at, obstacle))
+  }
+
+  found
+}
+
+// The product that's found by opening `layers` packs, starting with `outer`.
+pub spec fn unpacked(products: [Product], outer: Int, layers: Int) -> Int? {
+  if layers <= 0 { return outer }
+  product = products.get(outer) else return none
+  if product.contents is :pack(_, inner) { unpacked(products, inner, layers - 1) } else { none }
+}
+
+pub proof fn a_loop_is_never_reduced(
+  products: [Product],
+  reductions: [Reduction?],
+  pack: Size,
+  layers: Size,
+) {
+  require are_right(products, reductions)  // As `reduce` claims of its result.
+  require pack < products.size, layers >= 1, unpacked(products, pack, layers) == pack
+  claim reductions[pack] is none
+
+  opening_lowers_depth(products, reductions, pack, layers)
+}
+
+proof fn opening_lowers_depth(
+  products: [Product],
+  reductions: [Reduction?],
+  outer: Size,
+  layers: Size,
+) {
+  require are_right(products, reductions), outer < products.size
+  claim if reductions[outer] is some(reduction)
+      and unpacked(products, outer, layers) is some(found) {
+    0 <= found < reductions.size
+      and reductions[found] is some(held)
+      and held.depth == reduction.depth - layers
+  }
+
+  if layers > 0 and reductions[outer] is not none and products[outer].contents is :pack(_, inner) {
+    opening_lowers_depth(products, reductions, inner, layers - 1)
+  }
+}
