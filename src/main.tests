@@ -51,3 +51,13 @@ test "a problem exits with 1" with scenarios {
     expect run_command("-", input: "single;A;Sal\nbarcode;A;1").exit_code == 1
   })
 }
+
+test "options set what's plausible" with scenarios {
+  input = "single;A;Sal;100\npack;B;Fardo;1400;10;A"
+  with_tool(() => {
+    expect run_command("-", input).exit_code == 1
+    expect run_command("- --packaging 40", input).exit_code == 0
+    expect run_command("- --packaging 40 --max-count 9", input).exit_code == 1
+    expect run_command("- --max-count 0", input).exit_code == 2
+  })
+}

@@ -10,3 +10,5 @@ pub fn parse(text: Str) -> Centavos? {
   if whole.is_empty() or not 1 <= fraction.size <= 2 { return none }
   "{whole}{fraction.pad_end(2, '0')}".parse_digits(10)
 }
+
+pub fn format(centavos: Centavos) -> Text { "R$ {centavos / 100},{(centavos % 100).zero_pad(2)}" }

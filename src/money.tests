@@ -18,3 +18,8 @@ test "the largest amount is read, and the next is refused" {
 test "every amount reads back" (centavos: Centavos) {
   expect parse("{centavos / 100},{(centavos % 100).zero_pad(2)}") == centavos
 }
+
+test "an amount is shown in reais" {
+  expect format(5) == "R$ 0,05"
+  expect format(125090) == "R$ 1250,90"
+}

@@ -2,6 +2,8 @@
 import printf
 import ./barcodes
 import ./catalog { Catalog, Product }
+import ./counts
+import ./money
 import ./packs { Reduction }
 
 pub table Verdict | exit_code: u8 {
@@ -17,7 +19,7 @@ data Finding { headline: Text, details: List<Text> = [] }
 
 data Section { title: Text, findings: List<Finding> }
 
-pub fn check(catalog: Catalog) -> Report {
+pub fn check(catalog: Catalog, limits: counts.Limits) -> Report {
   // A file that couldn't be read in full, or that came out empty, never gets a clean report.
   claim (result.verdict == :incomplete)
     == (catalog.bad_lines.size > 0 or catalog.products.size == 0)
@@ -31,6 +33,10 @@ pub fn check(catalog: Catalog) -> Report {
     Section {
       title: "Other packs that can't be priced",
       findings: unreduced_packs(catalog.products, reductions),
+    },
+    Section {
+      title: "Implausible pack counts",
+      findings: doubtful_counts(catalog, reductions, limits),
     },
   ]
 
@@ -109,6 +115,27 @@ fn unreduced_packs(products: [Product], reductions: [Reduction?]) -> List<Findin
       :empty => "has a count of 0"
       :too_many_units => "holds more base units than can be counted"
       :holds_unreduced(inner) => "holds {products[inner].code}, which can't be priced"
+    }
+
+    about(products[pack], reason)
+  })
+}
+
+fn doubtful_counts(
+  catalog: Catalog,
+  reductions: [Reduction?],
+  limits: counts.Limits,
+) -> List<Finding> {
+  products = catalog.products
+  counts.doubts(catalog, reductions, limits).map(((pack, doubt)) => {
+    reason: Text = match doubt {
+      :only_one => "has a count of 1"
+      :above_limit(count) => "has a count of {count}, which is over {limits.max_count}"
+      :wrong_weight(weighing) => {
+        contents = "{weighing.count} x {products[weighing.inner].code}"
+        "weighs {weighing.grams} g, but {contents} weigh {weighing.contents_grams()} g"
+      }
+      :priced_as_one(count, inner, centavos) => "holds {count} x {products[inner].code}, but at {money.format(centavos)} costs no more than one"
     }
 
     about(products[pack], reason)

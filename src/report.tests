@@ -2,7 +2,8 @@ import ./catalog as catalogs
 
 // The report on these lines, without its summary.
 fn findings(lines: [Str]) -> List<Text> {
-  report = check(catalogs.parse(lines.join("\n")))
+  limits = counts.Limits { max_count: 1000, packaging_percent: 25 }
+  report = check(catalogs.parse(lines.join("\n")), limits)
   text = report.text.lines()
   text[..text.size - 1].filter(line => not line.is_empty()).map(line => copy line)
 }
@@ -45,5 +46,23 @@ test "packs that can't be reduced are listed with the reason" {
       "  line 3: C (Palete) holds B, which can't be priced",
       "  line 4: D (Fardo) holds GONE, which isn't in the file",
       "  line 6: E (Fardo) has a count of 0",
+    ]
+}
+
+test "implausible counts are listed with the evidence" {
+  expect findings([
+    "single;CAN;Lata;370",
+    "pack;A;Fardo;;1;CAN",
+    "pack;B;Fardo;;7891000;CAN",
+    "pack;C;Caixa;9000;12;CAN",
+    "price;CAN;1;3,49",
+    "price;C;1;3,49",
+  ])
+    == [
+      "Implausible pack counts (4)",
+      "  line 2: A (Fardo) has a count of 1",
+      "  line 3: B (Fardo) has a count of 7891000, which is over 1000",
+      "  line 4: C (Caixa) weighs 9000 g, but 12 x CAN weigh 4440 g",
+      "  line 4: C (Caixa) holds 12 x CAN, but at R$ 3,49 costs no more than one",
     ]
 }

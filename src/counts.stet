@@ -1,0 +1,93 @@
+// Finds pack counts that are hard to believe, by their size, the pack's weight or its price.
+import ./catalog { Catalog, Product }
+import ./money { Centavos }
+import ./packs { Reduction }
+import ./records { Positive }
+
+pub const default_max_count = 1000
+pub const default_packaging_percent = 25
+
+// Weights are rounded when they're entered, so a pack may seem a little lighter than its contents.
+const rounding_percent = 5
+
+pub data Limits { max_count: Positive, packaging_percent: u16 }
+
+pub type Doubt =
+  | only_one
+  | above_limit(count: Int)
+  | wrong_weight(Weighing)
+  | priced_as_one(count: Int, inner: Size, centavos: Centavos)
+
+// A pack that weighs `grams` is said to hold `count` of the product `inner`.
+pub data Weighing { grams: Positive, count: Positive, inner: Size, grams_each: Positive }
+
+// Returns each doubt with its pack. Packs with no reduction are reported for that instead.
+pub fn doubts(catalog: Catalog, reductions: [Reduction?], limits: Limits) -> List<(Size, Doubt)> {
+  prices = regular_prices_for_one(catalog)
+  var found = List<(Size, Doubt)>()
+  for pack, product in catalog.products {
+    :pack(count, inner) = product.contents else continue
+    if reductions[pack] is none { continue }
+    if count == 1 { found.push((pack, :only_one)) }
+    if count > limits.max_count { found.push((pack, :above_limit(count))) }
+    if weigh(catalog.products, product) is some(weighing)
+        and not weighing.is_plausible(limits.packaging_percent) {
+      found.push((pack, :wrong_weight(weighing)))
+    }
+
+    if count > 1
+        and prices[pack] is some(centavos)
+        and prices[inner] is some(each)
+        and centavos <= each {
+      found.push((pack, :priced_as_one(count, inner, centavos)))
+    }
+  }
+
+  found
+}
+
+// Promotions are left out, since two for the price of one is a fair offer.
+fn regular_prices_for_one(catalog: Catalog) -> List<Centavos?> {
+  var prices = List<Centavos?>.filled(catalog.products.size, none)
+  for price in catalog.prices {
+    if price.terms.minimum == 1 and price.terms.promotion is none {
+      prices[price.product] = price.terms.centavos
+    }
+  }
+
+  prices
+}
+
+// Opens the pack until it reaches a product that has a weight. The pack must have a reduction, so
+// that this ends and the count fits.
+fn weigh(products: [Product], pack: Product) -> Weighing? {
+  grams = try pack.item.grams
+  var contents = pack.contents, total = 1
+  while contents is :pack(count, inner) {
+    total *= count
+    if products[inner].item.grams is some(grams_each) {
+      return Weighing { grams, count: total, inner, grams_each }
+    }
+
+    contents = products[inner].contents
+  }
+
+  none
+}
+
+pub fn Weighing.contents_grams(self) -> i128 { i128(@count) * @grams_each }
+
+fn Weighing.is_plausible(self, packaging_percent: u16) -> Bool {
+  claim never panics
+  claim result
+    == (95 * @count * @grams_each
+      <= 100 * @grams
+      <= (100 + packaging_percent) * @count * @grams_each)
+
+  contents = @contents_grams()
+  scaled = 100 * i128(@grams)
+
+  // Dividing first keeps the last product in range, whatever numbers the file holds.
+  contents <= scaled / (100 - rounding_percent)
+    and scaled <= contents * (100 + Int(packaging_percent))
+}
