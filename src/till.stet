@@ -1,0 +1,113 @@
+// Which of a product's prices the till charges, for a quantity on a day.
+import ./catalog { Catalog }
+import ./days { Day, Period }
+import ./money { Centavos }
+import ./packs { Reduction }
+import ./records { Positive }
+
+// A price for a product that reduces to `units` of the single `base`.
+pub data Offer {
+  line: Int,
+  product: Size,
+  base: Size,
+  units: Positive,
+  minimum: Positive,
+  centavos: Centavos,
+  promotion: Period?,
+}
+
+// An offer is charged from its minimum up to `most`, after which another takes over.
+pub data Tier { offer: Offer, most: Int? }
+
+pub fn offers(catalog: Catalog, reductions: [Reduction?]) -> List<Offer> {
+  // A pack with no reduction, such as one that contains itself, is never priced.
+  claim every offer in result {
+    offer.product < reductions.size
+      and reductions[offer.product] is some(reduction)
+      and offer.base == reduction.base
+      and offer.units == reduction.units
+  }
+
+  var found = List<Offer>()
+  for price in catalog.prices {
+    reduction = reductions[price.product] else continue
+    found.push(Offer {
+      line: price.line,
+      product: price.product,
+      base: reduction.base,
+      units: reduction.units,
+      minimum: price.terms.minimum,
+      centavos: price.terms.centavos,
+      promotion: price.terms.promotion,
+    })
+  }
+
+  found
+}
+
+pub spec fn is_open(offer: Offer, day: Int) -> Bool {
+  if offer.promotion is some(period) { period.first <= day <= period.last } else { true }
+}
+
+// The highest minimum wins, then a promotion, then the lower price, and then the earlier line.
+pub spec fn outranks(rival: Offer, offer: Offer) -> Bool {
+  if rival.minimum != offer.minimum { return rival.minimum > offer.minimum }
+  if (rival.promotion is none) != (offer.promotion is none) { return offer.promotion is none }
+  if rival.centavos != offer.centavos { return rival.centavos < offer.centavos }
+  rival.line < offer.line
+}
+
+pub spec fn is_charged(all: [Offer], offer: Offer, quantity: Int, day: Int) -> Bool {
+  all.has(offer) and is_open(offer, day) and offer.minimum <= quantity and every rival in all {
+    not (rival.product == offer.product
+      and is_open(rival, day)
+      and rival.minimum <= quantity
+      and outranks(rival, offer))
+  }
+}
+
+pub spec fn covers(tier: Tier, quantity: Int) -> Bool {
+  tier.offer.minimum <= quantity and if tier.most is some(most) { quantity <= most } else { true }
+}
+
+// Returns the offers that are in force on a day, with the quantities at which each is charged.
+pub fn tiers(all: [Offer], day: Day) -> List<Tier> {
+  claim every tier in result {
+    covers(tier, tier.offer.minimum) and every quantity: Int {
+      covers(tier, quantity) == is_charged(all, tier.offer, quantity, day)
+    }
+  }
+
+  claim every offer in all {
+    if is_charged(all, offer, offer.minimum, day) {
+      any tier in result { tier.offer == offer }
+    }
+  }
+
+  open = all.filter(offer => offer.applies_on(day))
+  var found = List<Tier>()
+  for offer in open {
+    if open.any(rival => rival.replaces(offer)) { continue }
+    found.push(Tier { offer, most: last_quantity(open, offer) })
+  }
+
+  found
+}
+
+fn Offer.applies_on(self, day: Day) -> Bool {
+  period = @promotion else return true
+  period.first <= day and day <= period.last
+}
+
+fn Offer.replaces(self, other: Offer) -> Bool {
+  @product == other.product
+    and @minimum == other.minimum
+    and (@promotion is none, @centavos, @line)
+      < (other.promotion is none, other.centavos, other.line)
+}
+
+fn last_quantity(open: [Offer], offer: Offer) -> Int? {
+  higher = open.filter(rival => rival.product == offer.product and rival.minimum > offer.minimum)
+  next = try higher.min_by(rival => rival.minimum)
+  next.minimum - 1
+}
