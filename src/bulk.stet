@@ -1,0 +1,108 @@
+// Finds the quantities at which buying in bulk costs more per unit than buying loose.
+import ./days { Day }
+import ./till { Offer, Tier }
+
+// Buying from `least` to `most` at the bulk offer is dearer per base unit than the loose offer.
+pub data Overcharge { bulk: Offer, loose: Offer, least: Int, most: Int? }
+
+// Someone who buys this quantity at the bulk offer could have had the same goods for less, in
+// smaller packs or in a smaller lot, without having to buy more of them.
+pub spec fn is_worse_buy(bulk: Offer, quantity: Int, loose: Offer) -> Bool {
+  loose.base == bulk.base
+    and (loose.units < bulk.units or (loose.units == bulk.units and loose.product == bulk.product))
+    and loose.minimum * loose.units <= quantity * bulk.units
+    and bulk.centavos * loose.units > loose.centavos * bulk.units
+}
+
+pub spec fn overpays(offers: [Offer], day: Int, bulk: Offer, quantity: Int, loose: Offer) -> Bool {
+  till.is_charged(offers, bulk, quantity, day)
+    and till.is_charged(offers, loose, loose.minimum, day)
+    and is_worse_buy(bulk, quantity, loose)
+}
+
+pub spec fn includes(overcharge: Overcharge, quantity: Int) -> Bool {
+  overcharge.least <= quantity
+    and if overcharge.most is some(most) { quantity <= most } else { true }
+}
+
+pub spec fn is_listed(found: [Overcharge], bulk: Offer, quantity: Int, loose: Offer) -> Bool {
+  any overcharge in found {
+    overcharge.bulk == bulk and overcharge.loose == loose and includes(overcharge, quantity)
+  }
+}
+
+pub fn overcharges_on(offers: [Offer], day: Day) -> List<Overcharge> {
+  // Nothing is listed that isn't so.
+  claim every overcharge in result {
+    includes(overcharge, overcharge.least) and every quantity: Int {
+      includes(overcharge, quantity)
+        == overpays(offers, day, overcharge.bulk, quantity, overcharge.loose)
+    }
+  }
+
+  // Nothing is missed.
+  claim every bulk in offers {
+    every loose in offers {
+      every quantity: Int {
+        if overpays(offers, day, bulk, quantity, loose) { is_listed(result, bulk, quantity, loose) }
+      }
+    }
+  }
+
+  tiers = till.tiers(offers, day)
+  tiers.flat_map(bulk => tiers.filter_map(loose => compare(bulk, loose.offer)))
+}
+
+fn compare(tier: Tier, loose: Offer) -> Overcharge? {
+  claim never panics
+  claim match result {
+    some(overcharge) => overcharge.bulk == tier.offer
+      and overcharge.loose == loose
+      and includes(overcharge, overcharge.least)
+      and every quantity: Int {
+        includes(overcharge, quantity)
+          == (till.covers(tier, quantity) and is_worse_buy(tier.offer, quantity, loose))
+      }
+    none => every quantity: Int {
+      not (till.covers(tier, quantity) and is_worse_buy(tier.offer, quantity, loose))
+    }
+  }
+
+  bulk = tier.offer
+  if not is_looser(loose, bulk) or not is_dearer(bulk, loose) { return none }
+  least = max(bulk.minimum, quantity_to_qualify(bulk, loose))
+  if tier.most is some(most) and most < least { return none }
+  Overcharge { bulk, loose, least, most: tier.most }
+}
+
+fn is_looser(loose: Offer, bulk: Offer) -> Bool {
+  if loose.base != bulk.base { return false }
+  if loose.units == bulk.units { loose.product == bulk.product } else { loose.units < bulk.units }
+}
+
+// Cross-multiplies, so that nothing is divided or rounded.
+fn is_dearer(bulk: Offer, loose: Offer) -> Bool {
+  i128(bulk.centavos) * loose.units > i128(loose.centavos) * bulk.units
+}
+
+// The fewest of the bulk product that hold enough units to earn the loose offer.
+fn quantity_to_qualify(bulk: Offer, loose: Offer) -> Int {
+  require loose.units <= bulk.units
+  claim (result - 1) * bulk.units < loose.minimum * loose.units <= result * bulk.units
+
+  Int((i128(loose.minimum) * loose.units - 1) / bulk.units + 1)
+}
+
+// The harm of a false alarm is a fair price that gets changed. So whatever amount of goods both
+// offers can make up exactly, a listed one really does leave the customer with a larger bill.
+pub proof fn a_worse_buy_has_a_larger_bill(
+  bulk: Offer,
+  quantity: Int,
+  loose: Offer,
+  loose_quantity: Int,
+) {
+  require is_worse_buy(bulk, quantity, loose)
+  require quantity * bulk.units == loose_quantity * loose.units
+  claim loose_quantity >= loose.minimum
+  claim quantity * bulk.centavos > loose_quantity * loose.centavos
+}
