@@ -31,23 +31,32 @@ pub spec fn is_listed(found: [Overcharge], bulk: Offer, quantity: Int, loose: Of
   }
 }
 
-pub fn overcharges_on(offers: [Offer], day: Day) -> List<Overcharge> {
-  // Nothing is listed that isn't so.
-  claim every overcharge in result {
+// Nothing is listed that isn't so, and nothing is missed.
+pub spec fn are_exact(found: [Overcharge], offers: [Offer], day: Int) -> Bool {
+  are_true(found, offers, day) and are_complete(found, offers, day)
+}
+
+pub spec fn are_true(found: [Overcharge], offers: [Offer], day: Int) -> Bool {
+  every overcharge in found {
     includes(overcharge, overcharge.least) and every quantity: Int {
       includes(overcharge, quantity)
         == overpays(offers, day, overcharge.bulk, quantity, overcharge.loose)
     }
   }
+}
 
-  // Nothing is missed.
-  claim every bulk in offers {
+pub spec fn are_complete(found: [Overcharge], offers: [Offer], day: Int) -> Bool {
+  every bulk in offers {
     every loose in offers {
       every quantity: Int {
-        if overpays(offers, day, bulk, quantity, loose) { is_listed(result, bulk, quantity, loose) }
+        if overpays(offers, day, bulk, quantity, loose) { is_listed(found, bulk, quantity, loose) }
       }
     }
   }
+}
+
+pub fn overcharges_on(offers: [Offer], day: Day) -> List<Overcharge> {
+  claim are_exact(result, offers, day)
 
   tiers = till.tiers(offers, day)
   tiers.flat_map(bulk => tiers.filter_map(loose => compare(bulk, loose.offer)))
