@@ -1,28 +1,49 @@
 // The command line, and all input and output.
 import cli
 import io
+import system
+import time
+import zone
 import ./catalog
 import ./counts
+import ./days { Period }
 import ./records { Positive }
 import ./report
 
 // Finds barcode mix-ups, implausible packs and bulk offers that cost more than loose items.
 data Options {
-  file: cli.FileOrDash,                               // the product file, or - for standard input
-  max_count: Positive = counts.default_max_count,     // doubt a pack count above N
+  file: cli.FileOrDash,  // the product file, or - for standard input
+  from: time.Date?,  // the first day to check, if it isn't tomorrow
+  until: time.Date?,  // the last day to check, if there is one
+  max_count: Positive = counts.default_max_count,  // doubt a pack count above N
   packaging: u16 = counts.default_packaging_percent,  // how much packaging may add to a weight
 }
 
 Options is cli.Cli { file as "FILE", packaging as "--packaging PERCENT" }
 
+// The store's own tomorrow. By a Brazilian store's closing time, the date in UTC has moved on.
+fn tomorrow() -> days.Day {
+  today = zone.local(system.time_zone()).to_local(Clock.now()).date
+  today.day_number() + 1
+}
+
 fn main() -> u8 {
   options = cli.read<Options>("packcheck") catch e { return cli.report(e) }
+  first = (options.from?.day_number() else tomorrow()) catch e {
+    return io.report(2, "packcheck: can't tell tomorrow's date without --from: {e}")
+  }
+
+  last = options.until?.day_number() else days.end_of_time
+  if last < first {
+    return cli.report(cli.invalid("packcheck", "--until is before the first day to check"))
+  }
+
   file = io.reader_or_stdin(options.file.path()).read_all() catch e {
     return io.report(2, "packcheck: {e}")
   }
 
   limits = counts.Limits { max_count: options.max_count, packaging_percent: options.packaging }
-  checked = report.check(catalog.parse(file), limits)
+  checked = report.check(catalog.parse(file), limits, Period { first, last })
   io.with_stdout(add => add(checked.text)) catch e {
     return io.report(2, "packcheck: the report is incomplete: {e}")
   }

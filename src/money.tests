@@ -23,3 +23,22 @@ test "an amount is shown in reais" {
   expect format(5) == "R$ 0,05"
   expect format(125090) == "R$ 1250,90"
 }
+
+fn apart(dearer: (Centavos, Int), cheaper: (Centavos, Int)) -> (Text, Text) {
+  format_apart(
+    UnitPrice { centavos: dearer.0, units: dearer.1 },
+    UnitPrice { centavos: cheaper.0, units: cheaper.1 },
+  )
+}
+
+test "unit prices get as many decimals as it takes to tell them apart" {
+  expect apart((2100, 6), (349, 1)) == ("R$ 3,50", "R$ 3,49")
+  expect apart((2095, 6), (349, 1)) == ("R$ 3,491...", "R$ 3,49")
+  expect apart((3334, 10), (2000, 6)) == ("R$ 3,334", "R$ 3,333...")
+  expect apart((349_001, 1000), (349, 1)) == ("R$ 3,49001", "R$ 3,49")
+}
+
+test "the closest unit prices are told apart" {
+  (high, low) = apart((1, Int.max_value() - 1), (1, Int.max_value()))
+  expect high != low
+}

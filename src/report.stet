@@ -1,10 +1,14 @@
 // Runs every check, and puts what they find into words.
 import printf
 import ./barcodes
+import ./bulk { Overcharge }
 import ./catalog { Catalog, Product }
 import ./counts
-import ./money
+import ./days { Period }
+import ./money { UnitPrice }
 import ./packs { Reduction }
+import ./schedule { Dated }
+import ./till
 
 pub table Verdict | exit_code: u8 {
   clean           | 0
@@ -19,7 +23,7 @@ data Finding { headline: Text, details: List<Text> = [] }
 
 data Section { title: Text, findings: List<Finding> }
 
-pub fn check(catalog: Catalog, limits: counts.Limits) -> Report {
+pub fn check(catalog: Catalog, limits: counts.Limits, window: Period) -> Report {
   // A file that couldn't be read in full, or that came out empty, never gets a clean report.
   claim (result.verdict == :incomplete)
     == (catalog.bad_lines.size > 0 or catalog.products.size == 0)
@@ -38,6 +42,10 @@ pub fn check(catalog: Catalog, limits: counts.Limits) -> Report {
       title: "Implausible pack counts",
       findings: doubtful_counts(catalog, reductions, limits),
     },
+    Section {
+      title: "Bulk offers dearer than loose items",
+      findings: dearer_offers(catalog, reductions, window),
+    },
   ]
 
   problem_count = sections.sum(section => section.findings.size)
@@ -49,7 +57,7 @@ pub fn check(catalog: Catalog, limits: counts.Limits) -> Report {
     :clean
   }
 
-  Report { text: render(sections) + summary(catalog, problem_count), verdict }
+  Report { text: render(sections) + summary(catalog, window, problem_count), verdict }
 }
 
 fn render(sections: [Section]) -> Text {
@@ -68,10 +76,11 @@ fn render(sections: [Section]) -> Text {
   text
 }
 
-fn summary(catalog: Catalog, problem_count: Int) -> Text {
+fn summary(catalog: Catalog, window: Period, problem_count: Int) -> Text {
   if catalog.products.is_empty() { return "The file has no products, so nothing was checked.\n" }
   products = catalog.products.size.with_noun("product", "products")
-  "Checked {products}: {problem_count.with_noun("problem", "problems")}.\n"
+  problems = problem_count.with_noun("problem", "problems")
+  "Checked {products}, at the prices in force {window.describe()}: {problems}.\n"
 }
 
 fn bad_lines(catalog: Catalog) -> List<Finding> {
@@ -140,6 +149,39 @@ fn doubtful_counts(
 
     about(products[pack], reason)
   })
+}
+
+// Gives one finding for each price that needs a look, with everything that undercuts it.
+fn dearer_offers(catalog: Catalog, reductions: [Reduction?], window: Period) -> List<Finding> {
+  overcharges = schedule.overcharges(till.offers(catalog, reductions), window)
+  overcharges.group_by(dated => dated.overcharge.bulk).map((offer, group) => {
+    product = label(catalog.products[offer.product])
+    price = "{money.format(offer.centavos)} for {Int(offer.units).with_noun("unit", "units")}"
+    Finding {
+      headline: "line {offer.line}: {product} at {price}",
+      details: group.flat_map(dated => comparison(catalog.products, dated)),
+    }
+  })
+}
+
+fn comparison(products: [Product], dated: Dated) -> List<Text> {
+  Overcharge { bulk, loose, least, most } = dated.overcharge
+  quantities = match most {
+    none => "{least} or more"
+    some(last) if last == least => "{least}"
+    some(last) => "{least} to {last}"
+  }
+
+  (dearer, cheaper) = money.format_apart(
+    UnitPrice { centavos: bulk.centavos, units: bulk.units },
+    UnitPrice { centavos: loose.centavos, units: loose.units },
+  )
+
+  alternative = "{loose.minimum} x {products[loose.product].code} (line {loose.line})"
+  [
+    "buying {quantities} costs {dearer} a unit, against {cheaper} in {alternative}",
+    "  " + dated.periods.map(period => period.describe()).join(", and "),
+  ]
 }
 
 fn about(product: Product, problem: Str) -> Finding {

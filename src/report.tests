@@ -3,7 +3,12 @@ import ./catalog as catalogs
 // The report on these lines, without its summary.
 fn findings(lines: [Str]) -> List<Text> {
   limits = counts.Limits { max_count: 1000, packaging_percent: 25 }
-  report = check(catalogs.parse(lines.join("\n")), limits)
+  window = Period {
+    first: days.parse("2027-01-08") else panic("that's a date"),
+    last: days.end_of_time,
+  }
+
+  report = check(catalogs.parse(lines.join("\n")), limits, window)
   text = report.text.lines()
   text[..text.size - 1].filter(line => not line.is_empty()).map(line => copy line)
 }
@@ -65,4 +70,35 @@ test "implausible counts are listed with the evidence" {
       "  line 4: C (Caixa) weighs 9000 g, but 12 x CAN weigh 4440 g",
       "  line 4: C (Caixa) holds 12 x CAN, but at R$ 3,49 costs no more than one",
     ]
+}
+
+test "a dearer offer is listed once, with each price that undercuts it" {
+  expect findings([
+    "single;CAN;Lata",
+    "pack;SIX;Fardo;;6;CAN",
+    "price;CAN;1;3,49",
+    "price;CAN;6;3,60",
+    "price;CAN;12;3,20",
+    "price;SIX;1;20,95",
+    "price;SIX;3;19",
+    "promo;SIX;1;19;2027-01-10;2027-01-12",
+  ])
+    == [
+      "Bulk offers dearer than loose items (2)",
+      "  line 4: CAN (Lata) at R$ 3,60 for 1 unit",
+      "    buying 6 to 11 costs R$ 3,60 a unit, against R$ 3,49 in 1 x CAN (line 3)",
+      "      from 2027-01-08 on",
+      "  line 6: SIX (Fardo) at R$ 20,95 for 6 units",
+      "    buying 1 to 2 costs R$ 3,491... a unit, against R$ 3,49 in 1 x CAN (line 3)",
+      "      from 2027-01-08 to 2027-01-09, and from 2027-01-13 on",
+      "    buying 2 costs R$ 3,49... a unit, against R$ 3,20 in 12 x CAN (line 5)",
+      "      from 2027-01-08 to 2027-01-09, and from 2027-01-13 on",
+    ]
+}
+
+test "a pack that contains itself is never priced" {
+  expect findings(["pack;A;Fardo;;6;A", "price;A;1;3", "price;A;2;4"]) == [
+    "Packs that contain themselves (1)",
+    "  line 1: A (Fardo) contains itself, so it isn't priced: A > A",
+  ]
 }
