@@ -1,5 +1,7 @@
 import ./catalog as catalogs
 
+const example: [u8] = embed "../examples/store.txt"
+
 // The report on these lines, without its summary.
 fn findings(lines: [Str]) -> List<Text> {
   limits = counts.Limits { max_count: 1000, packaging_percent: 25 }
@@ -101,4 +103,13 @@ test "a pack that contains itself is never priced" {
     "Packs that contain themselves (1)",
     "  line 1: A (Fardo) contains itself, so it isn't priced: A > A",
   ]
+}
+
+test "a damaged file always gets a report" (changes: List<(u16, u8)>, length: u16) {
+  var file = copy example
+  for (position, byte) in changes { file[Int(position) % example.size] = byte }
+  file.truncate(example.size - Int(length) % example.size)
+  limits = counts.Limits { max_count: 1000, packaging_percent: 25 }
+  report = check(catalogs.parse(file), limits, Period { first: 0, last: days.end_of_time })
+  expect (report.verdict == :clean) == report.text.ends_with(": 0 problems.\n")
 }

@@ -1,0 +1,126 @@
+// Compares the price check with a shopper who tries every quantity on every day. The shopper is
+// written from the rules in README.md, and shares no code with the checker.
+import ./catalog
+import ./days { Period }
+import ./packs
+import ./schedule
+import ./till
+
+table Good | base: Str | units: Int {
+  can      | "can"     | 1
+  two      | "can"     | 2
+  twin     | "can"     | 2
+  three    | "can"     | 3
+  crate    | "can"     | 6
+  salt     | "salt"    | 1
+  sack     | "salt"    | 2
+}
+
+const products = """
+  single;can;Can
+  pack;two;;;2;can
+  pack;twin;;;2;can
+  pack;three;;;3;can
+  pack;crate;;;3;two
+  single;salt;Salt
+  pack;sack;;;2;salt
+  """
+
+type Minimum = Int where 1 <= it <= 4
+type Date = Int where 1 <= it <= 6
+type Offset = Int where -3 <= it <= 3
+
+// Prices stay near one real a unit, so that ties and near ties are common.
+data Tag { good: Good, minimum: Minimum, offset: Offset, dates: (Date, Date)? }
+
+type Tags = List<Tag> where it.size <= 16
+
+// No price changes beyond this quantity, at which the smallest good outnumbers the largest lot.
+const most_quantity = 25
+
+// The day, the quantity, and the lines of the bulk and loose prices.
+type Sighting = (Int, Int, Int, Int)
+
+fn Tag.centavos(self) -> Int { 100 * @good.units + @offset }
+
+fn Tag.line(self) -> Text {
+  terms = "{@good.name};{@minimum};{@centavos() / 100},{(@centavos() % 100).zero_pad(2)}"
+  (a, b) = @dates else return "price;{terms}"
+  "promo;{terms};1970-01-0{min(a, b)};1970-01-0{max(a, b)}"
+}
+
+// A second regular price for a quantity is a bad line, which the checker leaves out.
+fn is_repeat(tags: [Tag], at: Int) -> Bool {
+  tag = tags[at]
+  tag.dates is none
+    and tags[..at].any(
+      other => other.dates is none and other.good == tag.good and other.minimum == tag.minimum
+    )
+}
+
+fn ring_up(tags: [Tag], good: Good, quantity: Int, date: Int) -> Int? {
+  for minimum in reverse 1..quantity + 1 {
+    var regular: Int? = none, promotion: Int? = none
+    for at, tag in tags {
+      if tag.good != good or tag.minimum != minimum or is_repeat(tags, at) { continue }
+      (a, b) = tag.dates else {
+        regular = at
+        continue
+      }
+
+      if not min(a, b) <= date <= max(a, b) { continue }
+      if promotion is some(best) and tags[best].centavos() <= tag.centavos() { continue }
+      promotion = at
+    }
+
+    if (promotion else regular) is some(charged) { return charged }
+  }
+
+  none
+}
+
+fn shop(tags: [Tag], date: Int) -> List<Sighting> {
+  var seen = List<Sighting>()
+  for good in Good.all {
+    for quantity in 1..=most_quantity {
+      paid = ring_up(tags, good, quantity, date) else continue
+      for at, other in tags {
+        if other.good.base != good.base { continue }
+        if other.good != good and other.good.units >= good.units { continue }
+        if other.minimum * other.good.units > quantity * good.units { continue }
+        if ring_up(tags, other.good, other.minimum, date) != at { continue }
+
+        // Every size of pack goes into six units exactly.
+        if 6 / good.units * tags[paid].centavos() > 6 / other.good.units * other.centavos() {
+          seen.push((date, quantity, paid + 1, at + 1))
+        }
+      }
+    }
+  }
+
+  seen
+}
+
+fn check(tags: [Tag], first: Date, last: Date) -> List<Sighting> {
+  parsed = catalog.parse(tags.map(tag => tag.line() + "\n").join("") + products)
+  offers = till.offers(parsed, packs.reduce(parsed.products))
+  var seen = List<Sighting>()
+  for dated in schedule.overcharges(offers, Period { first: first - 1, last: last - 1 }) {
+    found = dated.overcharge
+    for period in dated.periods {
+      for day in period.first..=period.last {
+        for quantity in found.least..=(found.most else most_quantity) {
+          seen.push((day + 1, quantity, found.bulk.line, found.loose.line))
+        }
+      }
+    }
+  }
+
+  seen
+}
+
+test "the checker finds just what the shopper does" (tags: Tags, a: Date, b: Date) {
+  var expected = List<Sighting>()
+  for date in min(a, b)..=max(a, b) { expected.append(shop(tags, date)) }
+  expect check(tags, min(a, b), max(a, b)).sorted() == expected.sorted()
+}
