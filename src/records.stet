@@ -34,7 +34,8 @@ table Kind | layout: Str {
 
 // Returns none for a comment or a line with nothing in it.
 pub fn parse(line: Str) -> Record? {
-  if line.trim().starts_with("#") { return none }
+  // A lone CR is refused even in a comment, which would otherwise swallow the records after it.
+  if line.trim().starts_with("#") and not line.has('\r') { return none }
   cells = split_cells(line)
   word = try cells.first()
   kind = Kind.from_name(word.lower_ascii())

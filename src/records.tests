@@ -46,3 +46,7 @@ test "a line that's wrong is refused with its reason" {
   expect refusal("promo;A;1;3;;2027-01-08")
     == `expected a date such as 2027-01-08 or 08/01/2027, but found ""`
 }
+
+test "a comment can't hide a record behind a lone CR" {
+  expect refusal("# prices\rprice;A;1;3") == "a CR isn't followed by an LF"
+}
