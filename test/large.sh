@@ -1,0 +1,50 @@
+#!/bin/sh
+# Runs files that are larger and stranger than any store's through the built program.
+set -eu
+
+# Checks the file named large, which has to have problems, and expects this summary.
+expect_summary() {
+  code=0
+  "$PROGRAM" large --from 2027-01-08 > out || code=$?
+  summary=$(tail -n 1 out)
+  if [ "$code" != 1 ] || [ "$summary" != "Checked $1 products, at the prices in force from 2027-01-08 on: $2." ]; then
+    echo "expected $1 products and $2, but got exit code $code and: $summary"
+    exit 1
+  fi
+}
+
+# A million lines, in which one case in a hundred is a centavo dearer than its six-packs.
+awk 'BEGIN {
+  for (i = 0; i < 100000; i++) {
+    printf "single;S%d;Lata;370\npack;P%d;Fardo;2240;6;S%d\npack;C%d;Caixa;9100;4;P%d\n", i, i, i, i, i
+    body = sprintf("789%09d", i)
+    sum = 0
+    for (at = 1; at <= 12; at++) sum += substr(body, at, 1) * (at % 2 ? 1 : 3)
+    printf "barcode;S%d;%s%d\n", i, body, (10 - sum % 10) % 10
+    printf "price;S%d;1;3,49\nprice;S%d;12;3,40\nprice;P%d;1;19,80\n", i, i, i
+    printf "price;C%d;1;%s\n", i, i % 100 ? "79,20" : "79,21"
+    printf "promo;S%d;1;3,45;2027-01-10;2027-01-20\npromo;C%d;1;70;2027-01-15;2027-01-25\n", i, i
+  }
+}' > large
+expect_summary 300,000 '1,000 problems'
+
+# One loop through 200,000 packs.
+awk 'BEGIN {
+  for (i = 0; i < 200000; i++) printf "pack;P%d;Fardo;;2;P%d\nprice;P%d;1;3\n", i, (i + 1) % 200000, i
+}' > large
+expect_summary 200,000 '1 problem'
+
+# Packs nested 200,000 deep. The first 62 can be counted.
+awk 'BEGIN {
+  print "single;P0;Lata"
+  for (i = 1; i < 200000; i++) printf "pack;P%d;Fardo;;2;P%d\n", i, i - 1
+}' > large
+expect_summary 200,000 '199,937 problems'
+
+# One product with a promotion of its own on most days for ten years.
+awk 'BEGIN {
+  print "single;S;Lata\npack;P;Fardo;;6;S\nprice;S;1;3,49\nprice;P;1;19,80"
+  for (year = 2027; year < 2037; year++) for (month = 1; month <= 12; month++) for (day = 1; day <= 28; day++)
+    printf "promo;S;1;2,99;%d-%02d-%02d;%d-%02d-%02d\n", year, month, day, year, month, day
+}' > large
+expect_summary 2 '1 problem'
