@@ -27,3 +27,7 @@ expect_text err 'no such file or folder'
 
 expect_exit 0 "$PROGRAM" --help
 expect_text out usage
+
+printf 'single;CAN;Lata\npack;SIX;Fardo;;6;CAN\nprice;CAN;1;3,49\nprice;SIX;1;20,95\n' > dearer.txt
+expect_exit 1 "$PROGRAM" - < dearer.txt
+expect_text out 'costs R$ 3,491... a unit, against R$ 3,49 in 1 x CAN'
