@@ -21,3 +21,19 @@
 5. A barcode with one mistyped digit never passes, and a correct barcode is never called bad.
 6. A barcode that rings up two products is reported, however many zeros it's padded with.
 7. A file that couldn't be read in full never gets a clean report.
+
+## Other rules
+- Codes are matched exactly, so `a1` and `A1` are two products. Spaces around a cell are dropped.
+- A second listing of a code, or a second regular price for the same product and minimum, is a bad
+  line, and the first one stands. So is a barcode or a price for a code that isn't listed.
+- A weight of 0 means that it isn't known. A pack is weighed against the outermost thing in it that has
+  a weight.
+- A pack is reported and not priced if its count is 0, if it holds an unlisted product or a pack that
+  can't be priced, or if its base units don't fit in 63 bits. A count that's merely implausible is
+  still used for prices.
+- A pack is compared with smaller packs whose size doesn't divide its own, but not with another
+  product of the same size.
+- A price of 0 is accepted, and is compared like any other. A product with no price isn't reported.
+- A store's own short codes, and words such as SEM GTIN, are bad barcodes. Leave those lines out.
+- A dearer price counts as one problem, however many prices undercut it.
+- Unit prices are shown cut off and not rounded, and end in `...` if they have more digits.
