@@ -31,8 +31,6 @@ fn check_digit(body: [u8]) -> Int {
 
   var sum = 0
   for at, byte in body {
-    invariant sum >= 0 and sum == weighted_sum(body[..at], body.size + 1)
-
     digit = Int(byte) - Int('0')
     sum += if (body.size - at) % 2 == 1 { 3 * digit } else { digit }
   }

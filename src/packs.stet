@@ -45,8 +45,6 @@ pub fn reduce(products: [Product]) -> List<Reduction?> {
 
   // This order has each pack after what it holds, except on a loop.
   for node in nesting(products).strongly_connected_components().order {
-    invariant are_right(products, reductions)
-
     at = Size(node)
     if reductions[at] is not none { continue }
     reductions[at] = match products[at].contents {

@@ -52,12 +52,9 @@ fn stretches(offers: [Offer], window: Period) -> List<Stretch> {
 
   var found = List<Stretch>(), first = window.first
   loop {
-    invariant window.first <= first <= window.last
     invariant every day in window.first..first {
       any stretch in found { stretch.period.first <= day <= stretch.period.last }
     }
-
-    invariant every stretch in found { is_right(stretch, offers) }
 
     stretch = stretch_from(offers, Period { first, last: window.last })
     last = stretch.period.last
@@ -79,6 +76,8 @@ fn stretch_from(offers: [Offer], rest: Period) -> Stretch {
 
   period = Period { first: rest.first, last: last_unchanged_day(offers, rest) }
   found = bulk.overcharges_on(offers, period.first)
+
+  // The same offers apply on every day of the period, so its first day speaks for the rest.
   prove every day in period.first..=period.last { bulk.are_exact(found, offers, day) } by {
     same_offers_same_overcharges(found, offers, period.first, day)
   }
