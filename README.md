@@ -64,7 +64,7 @@ Proved, for every input:
 - Given a list of offers, every chosen day is checked, and the comparison finds just the quantities at
   which bulk is dearer per unit, with no rounding, between prices that the till charges on that day.
   Where the looser offer can make up the same amount exactly, its bill really is smaller.
-- A weight is doubted just when it's outside the allowed range of the contents' weight.
+- The test of whether a weight is within the allowed range is exact, and can't overflow.
 - Once a line has been set aside as bad, the verdict is "incomplete".
 
 Only tested:
@@ -73,7 +73,7 @@ Only tested:
   products.
 - Sorting offers by their base product, and joining the days of each finding. The price check as a
   whole is compared with a plain model that tries each quantity on each day.
-- Finding shared barcodes, finding what to weigh a pack against, and the other doubts about counts.
+- Finding shared barcodes, and listing implausible counts, including what a pack is weighed against.
 - The report's words, the options and the exit codes.
 
 A file of a million lines, with 300,000 products, takes about 1.5 seconds and 300 MB. The time for one
