@@ -10,14 +10,26 @@ spec fn weighted_sum(digits: [u8], size: Int) -> Int {
   weighted_sum(digits[..digits.size - 1], size) + weight * (Int(last) - 48)
 }
 
-spec fn is_gtin(text: [u8]) -> Bool {
-  (text.size is 8 | 12 | 13 | 14)
-    and text.all(byte => '0' <= byte <= '9')
-    and weighted_sum(text, text.size) % 10 == 0
+spec fn is_digits(text: [u8]) -> Bool { text.all(byte => '0' <= byte <= '9') }
+
+spec fn has_gtin_length(text: [u8]) -> Bool { text.size is 8 | 12 | 13 | 14 }
+
+pub spec fn is_gtin(text: [u8]) -> Bool {
+  has_gtin_length(text) and is_digits(text) and weighted_sum(text, text.size) % 10 == 0
 }
 
 pub fn fault(text: [u8]) -> Fault? {
   claim (result is none) == is_gtin(text)
+
+  // The reason is true, and the suggested digit is the one ending that makes the barcode pass.
+  claim match result {
+    some(:not_digits) => not is_digits(text)
+    some(:wrong_length) => not has_gtin_length(text)
+    some(:wrong_check_digit(digit)) => text.size > 0 and 0 <= digit <= 9 and every ending: u8 {
+      is_gtin(text[..text.size - 1] + [ending]) == (Int(ending) == Int('0') + digit)
+    }
+    none => true
+  }
 
   if not text.all(byte => byte.is_digit()) { return :not_digits }
   if text.size is not 8 | 12 | 13 | 14 { return :wrong_length }
