@@ -76,12 +76,97 @@ proof fn typo_shifts_sum(right: [u8], typed: [u8], at: Size, size: Int) {
 }
 
 // Tills pad a barcode to 14 digits, so zeros at the front don't tell two of them apart.
-fn without_padding(text: Str) -> Text { text[text.skip(0, "0")..] }
+spec fn scan_alike(a: [u8], b: [u8]) -> Bool {
+  opaque
+  is_padded(a, b) or is_padded(b, a)
+}
+
+spec fn is_padded(long: [u8], short: [u8]) -> Bool {
+  zeros = long.size - short.size
+  zeros >= 0 and long[zeros..] == short and every at in 0..zeros { long[at] == '0' }
+}
+
+pub spec fn clash(a: Barcode, b: Barcode) -> Bool {
+  a.product != b.product and scan_alike(a.text, b.text)
+}
 
 // Returns the lines of each barcode that rings up more than one product.
 pub fn shared(barcodes: [Barcode]) -> List<List<Barcode>> {
-  barcodes
-    .group_by(barcode => without_padding(barcode.text))
-    .values()
-    .filter(group => group.any(barcode => barcode.product != group[0].product))
+  // Two lines that clash are listed together.
+  claim every a in barcodes {
+    every b in barcodes {
+      if clash(a, b) {
+        any group in result { group.has(a) and group.has(b) }
+      }
+    }
+  }
+
+  // A line is only listed along with one that it clashes with.
+  claim every group in result {
+    group.size > 0 and every a in group {
+      barcodes.has(a) and any b in group { clash(a, b) }
+    }
+  }
+
+  by_number(barcodes).filter(group => has_several_products(group))
+}
+
+fn by_number(barcodes: [Barcode]) -> List<List<Barcode>> {
+  claim every a in barcodes {
+    every b in barcodes {
+      if scan_alike(a.text, b.text) {
+        any group in result { group.has(a) and group.has(b) }
+      }
+    }
+  }
+
+  claim every group in result {
+    group.size > 0 and every a in group {
+      barcodes.has(a) and every b in group { scan_alike(a.text, b.text) }
+    }
+  }
+
+  groups = barcodes.group_by(barcode => without_padding(barcode.text))
+  prove every number, group in groups {
+    every a in group { barcodes.has(a) and unpadded(a.text) == number.bytes }
+  }
+
+  prove every a in barcodes {
+    any number, group in groups { group.has(a) and unpadded(a.text) == number.bytes }
+  }
+
+  groups.values()
+}
+
+fn has_several_products(group: [Barcode]) -> Bool {
+  claim if result {
+    every a in group {
+      any b in group { a.product != b.product }
+    }
+  }
+
+  claim if not result {
+    every a in group {
+      every b in group { a.product == b.product }
+    }
+  }
+
+  group.any(barcode => barcode.product != group[0].product)
+}
+
+fn without_padding(text: Str) -> Text {
+  claim result.bytes == unpadded(text)
+
+  text[text.skip(0, "0")..]
+}
+
+spec fn unpadded(text: [u8]) -> [u8] {
+  claim is_padded(text, result) and result.first() != '0'
+
+  if text.first() == '0' { unpadded(text[1..]) } else { text }
+}
+
+proof fn only_padding_is_dropped(a: [u8], b: [u8]) {
+  about scan_alike(a, b)
+  claim scan_alike(a, b) == (unpadded(a) == unpadded(b))
 }
