@@ -1,5 +1,5 @@
 // Which of a product's prices the till charges, for a quantity on a day.
-import ./catalog { Catalog }
+import ./catalog { Catalog, Price }
 import ./days { Day, Period }
 import ./money { Centavos }
 import ./packs { Reduction }
@@ -19,13 +19,31 @@ pub data Offer {
 // An offer is charged from its minimum up to `most`, after which another takes over.
 pub data Tier { offer: Offer, most: Int? }
 
+// The offer has the price's own terms, for the goods that its product reduces to. So a pack with no
+// reduction, such as one that contains itself, has no offer.
+pub spec fn is_offer_for(offer: Offer, price: Price, reductions: [Reduction?]) -> Bool {
+  offer.line == price.line
+    and offer.product == price.product
+    and offer.minimum == price.terms.minimum
+    and offer.centavos == price.terms.centavos
+    and offer.promotion == price.terms.promotion
+    and price.product < reductions.size
+    and reductions[price.product] is some(reduction)
+    and offer.base == reduction.base
+    and offer.units == reduction.units
+}
+
 pub fn offers(catalog: Catalog, reductions: [Reduction?]) -> List<Offer> {
-  // A pack with no reduction, such as one that contains itself, is never priced.
+  // No offer is made up or altered, and no price of a reduced product is dropped.
   claim every offer in result {
-    offer.product < reductions.size
-      and reductions[offer.product] is some(reduction)
-      and offer.base == reduction.base
-      and offer.units == reduction.units
+    any price in catalog.prices { is_offer_for(offer, price, reductions) }
+  }
+
+  claim every price in catalog.prices {
+    price.product < reductions.size
+      and if reductions[price.product] is not none {
+        any offer in result { is_offer_for(offer, price, reductions) }
+      }
   }
 
   var found = List<Offer>()
