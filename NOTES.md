@@ -6,6 +6,8 @@
 - **Which price does the till charge?** The checker takes it to be the price with the highest
   minimum quantity that the customer reaches, even where that's dearer. A promotion replaces only the
   regular price that has the same minimum. Of two such promotions on one day, the lower is charged.
+- **Should a loose price count if it takes several sales to get it?** The checker says yes. With cans
+  at 3,00, and at 4,00 from 6 up, it lists a case of 12 at 42,00, which beats twelve cans in one sale.
 - **When is a pack count implausible?** The spec gives no figures. The checker doubts a count below 2
   or above 1,000, a pack that's over 5% lighter or over 25% heavier than its contents, and a pack
   whose regular price is no more than that of one of the things in it.

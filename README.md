@@ -55,6 +55,10 @@ pack, a single, or the same product at a lower minimum. The looser price has to 
 customer earns without buying more. So cans that are cheaper from 12 up undercut two six-packs, but
 not one.
 
+It needn't be the price that the till would charge for that many in one sale. If cans are 3,00, and
+4,00 from 6 up, a case of 12 at 42,00 is listed against the 3,00, though twelve cans at once cost
+48,00. The 4,00 is listed too.
+
 ## What's proved, and what's tested
 Proved, for every input:
 - A barcode passes just when it has 8, 12, 13 or 14 digits and the right GS1 check digit. One that
@@ -63,7 +67,9 @@ Proved, for every input:
   itself is never reduced, and only reduced products are priced.
 - Given a list of offers, every chosen day is checked, and the comparison finds just the quantities at
   which bulk is dearer per unit, with no rounding, between prices that the till charges on that day.
-  Where the looser offer can make up the same amount exactly, its bill really is smaller.
+- If the same goods ring up for less in one sale of a smaller pack, the dearer price is found. For one
+  that's found, the same goods do cost less in separate sales of the looser price's minimum, where
+  those add up exactly. They needn't cost less in one sale.
 - The test of whether a weight is within the allowed range is exact, and can't overflow.
 - Once a line has been set aside as bad, the verdict is "incomplete".
 

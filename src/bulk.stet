@@ -102,9 +102,9 @@ fn quantity_to_qualify(bulk: Offer, loose: Offer) -> Int {
   Int((i128(loose.minimum) * loose.units - 1) / bulk.units + 1)
 }
 
-// The harm of a false alarm is a fair price that gets changed. So whatever amount of goods both
-// offers can make up exactly, a listed one really does leave the customer with a larger bill.
-pub proof fn a_worse_buy_has_a_larger_bill(
+// The same goods come to less at the loose offer's price. That needn't be what the till charges for
+// so many in one sale, since a higher minimum may take over.
+pub proof fn a_worse_buy_costs_more_than_the_loose_price(
   bulk: Offer,
   quantity: Int,
   loose: Offer,
@@ -114,4 +114,41 @@ pub proof fn a_worse_buy_has_a_larger_bill(
   require quantity * bulk.units == loose_quantity * loose.units
   claim loose_quantity >= loose.minimum
   claim quantity * bulk.centavos > loose_quantity * loose.centavos
+}
+
+// The harm of a false alarm is a fair price that gets changed. So if separate sales, each of the
+// loose offer's minimum, make up the same goods, then what the till charges for them is less.
+pub proof fn separate_sales_cost_less(
+  offers: [Offer],
+  day: Int,
+  bulk: Offer,
+  quantity: Int,
+  loose: Offer,
+  sales: Int,
+) {
+  require overpays(offers, day, bulk, quantity, loose)
+  require quantity * bulk.units == sales * loose.minimum * loose.units
+  claim every paid in offers {
+    if paid.product == loose.product and till.is_charged(offers, paid, loose.minimum, day) {
+      sales * loose.minimum * paid.centavos < quantity * bulk.centavos
+    }
+  }
+}
+
+// The harm of a miss is an argument at the till. So if the same goods ring up for less in smaller
+// packs, that counts as overpaying.
+pub proof fn a_smaller_bill_is_never_missed(
+  offers: [Offer],
+  day: Int,
+  bulk: Offer,
+  quantity: Int,
+  loose: Offer,
+  loose_quantity: Int,
+) {
+  require till.is_charged(offers, bulk, quantity, day)
+  require till.is_charged(offers, loose, loose_quantity, day)
+  require loose.base == bulk.base, loose.units < bulk.units
+  require loose_quantity * loose.units == quantity * bulk.units
+  require loose_quantity * loose.centavos < quantity * bulk.centavos
+  claim overpays(offers, day, bulk, quantity, loose)
 }

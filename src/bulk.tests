@@ -38,6 +38,12 @@ test "packs become dearer once they hold enough to earn the loose quantity price
   expect dearer([prices, "price;SIX;3;19"]) == []
 }
 
+test "a case is listed against a loose price that the till wouldn't charge for so many at once" {
+  // Twelve cans cost 48,00 in one sale, and 36,00 in sales of five or fewer.
+  expect dearer(["price;CAN;1;3", "price;CAN;6;4", "price;DOZEN;1;42", "pack;DOZEN;;;12;CAN"])
+    == [(2, 1, 6, none), (3, 1, 1, none)]
+}
+
 test "loose items may cost more than packs, and other goods aren't compared" {
   expect dearer(["price;CAN;12;3,40", "price;SIX;1;18", "price;SALT;1;1"]) == []
 }
