@@ -37,11 +37,13 @@ pub spec fn are_exact(found: [Overcharge], offers: [Offer], day: Int) -> Bool {
 }
 
 pub spec fn are_true(found: [Overcharge], offers: [Offer], day: Int) -> Bool {
-  every overcharge in found {
-    includes(overcharge, overcharge.least) and every quantity: Int {
-      includes(overcharge, quantity)
-        == overpays(offers, day, overcharge.bulk, quantity, overcharge.loose)
-    }
+  every overcharge in found { is_true(overcharge, offers, day) }
+}
+
+pub spec fn is_true(overcharge: Overcharge, offers: [Offer], day: Int) -> Bool {
+  includes(overcharge, overcharge.least) and every quantity: Int {
+    includes(overcharge, quantity)
+      == overpays(offers, day, overcharge.bulk, quantity, overcharge.loose)
   }
 }
 

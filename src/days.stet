@@ -6,6 +6,8 @@ pub type Day = time.DayNumber
 // Both ends are included.
 pub data Period { first: Day, last: Day } where first <= last
 
+pub spec fn Period.has(self, day: Int) -> Bool { @first <= day <= @last }
+
 // Reads 2027-01-08, or 08/01/2027 as it's written in Brazil.
 pub fn parse(text: Str) -> Day? {
   date = match text.split('/').list() {

@@ -10,6 +10,10 @@ data Stretch { period: Period, overcharges: List<Overcharge> }
 // An overcharge and all the days on which it happens, as periods that don't touch, in order.
 pub data Dated { overcharge: Overcharge, periods: List<Period> }
 
+pub spec fn is_among(day: Int, periods: [Period]) -> Bool {
+  any period in periods { period.has(day) }
+}
+
 // Returns the overcharges within the window, in the order of their prices' lines.
 pub fn overcharges(offers: [Offer], window: Period) -> List<Dated> {
   var found = List<Dated>()
@@ -22,19 +26,84 @@ pub fn overcharges(offers: [Offer], window: Period) -> List<Dated> {
 }
 
 fn join(all: [Stretch]) -> List<Dated> {
-  var joined = Map<Overcharge, List<Period>>()
-  for stretch in all {
-    for overcharge in stretch.overcharges {
-      edit periods = joined.get_or_insert(overcharge, [])
-      if periods.last() is some(previous) and previous.last + 1 == stretch.period.first {
-        periods[periods.size - 1] = Period { first: previous.first, last: stretch.period.last }
-      } else {
-        periods.push(stretch.period)
-      }
+  // Each overcharge gets the days of the stretches that have it, and no others.
+  claim every dated in result {
+    dated.periods.size > 0 and every day: Int {
+      is_among(day, dated.periods) == happens(all, dated.overcharge, day)
     }
   }
 
+  claim every stretch in all {
+    every overcharge in stretch.overcharges {
+      any dated in result { dated.overcharge == overcharge }
+    }
+  }
+
+  var joined = Map<Overcharge, List<Period>>()
+  for at, stretch in all {
+    invariant every _, periods in joined { periods.size > 0 }
+    invariant every overcharge: Overcharge {
+      every day: Int {
+        is_joined(joined, overcharge, day) == happens(all[..at], overcharge, day)
+      }
+    }
+
+    add_stretch(edit joined, stretch)
+  }
+
+  prove every stretch in all {
+    every overcharge in stretch.overcharges { is_joined(joined, overcharge, stretch.period.first) }
+  }
+
   joined.map((overcharge, periods) => Dated { overcharge, periods })
+}
+
+spec fn happens(all: [Stretch], overcharge: Overcharge, day: Int) -> Bool {
+  any stretch in all {
+    stretch.period.has(day) and stretch.overcharges.has(overcharge)
+  }
+}
+
+spec fn is_joined(joined: Map<Overcharge, List<Period>>, overcharge: Overcharge, day: Int) -> Bool {
+  joined.get(overcharge) is some(periods) and is_among(day, periods)
+}
+
+fn add_stretch(edit joined: Map<Overcharge, List<Period>>, stretch: Stretch) {
+  proved require every _, periods in joined { periods.size > 0 }
+  claim every _, periods in joined { periods.size > 0 }
+  claim every overcharge: Overcharge {
+    every day: Int {
+      is_joined(joined, overcharge, day)
+        == (is_joined(old joined, overcharge, day)
+          or (stretch.period.has(day) and stretch.overcharges.has(overcharge)))
+    }
+  }
+
+  for at, overcharge in stretch.overcharges {
+    invariant every _, periods in joined { periods.size > 0 }
+    invariant every other: Overcharge {
+      every day: Int {
+        is_joined(joined, other, day)
+          == (is_joined(old joined, other, day)
+            or (stretch.period.has(day) and stretch.overcharges[..at].has(other)))
+      }
+    }
+
+    add_period(edit joined.get_or_insert(overcharge, []), stretch.period)
+  }
+}
+
+fn add_period(edit periods: List<Period>, next: Period) {
+  claim periods.size > 0
+  claim every day: Int {
+    is_among(day, periods) == (is_among(day, old periods) or next.has(day))
+  }
+
+  if periods.last() is some(previous) and previous.last + 1 == next.first {
+    periods[periods.size - 1] = Period { first: previous.first, last: next.last }
+  } else {
+    periods.push(next)
+  }
 }
 
 fn stretches(offers: [Offer], window: Period) -> List<Stretch> {
