@@ -1,5 +1,7 @@
 // Follows the prices through the calendar, comparing them afresh whenever a promotion starts or
 // ends.
+part proofs/schedule
+
 import ./bulk { Overcharge }
 import ./days { Day, Period }
 import ./till { Offer }
@@ -14,14 +16,93 @@ pub spec fn is_among(day: Int, periods: [Period]) -> Bool {
   any period in periods { period.has(day) }
 }
 
+// It has days, all in the window, and on each of them it's true of just the quantities that it
+// gives.
+pub spec fn is_true(dated: Dated, offers: [Offer], window: Period) -> Bool {
+  dated.periods.size > 0 and every day: Int {
+    if is_among(day, dated.periods) {
+      window.has(day) and bulk.is_true(dated.overcharge, offers, day)
+    }
+  }
+}
+
+pub spec fn is_listed(found: [Dated], day: Int, dear: Offer, quantity: Int, loose: Offer) -> Bool {
+  any dated in found {
+    dated.overcharge.bulk == dear
+      and dated.overcharge.loose == loose
+      and bulk.includes(dated.overcharge, quantity)
+      and is_among(day, dated.periods)
+  }
+}
+
+pub spec fn are_complete(found: [Dated], offers: [Offer], window: Period) -> Bool {
+  every day in window.first..=window.last { are_complete_on(found, offers, day) }
+}
+
+pub spec fn are_complete_on(found: [Dated], offers: [Offer], day: Int) -> Bool {
+  every dear in offers {
+    every loose in offers {
+      every quantity: Int {
+        if bulk.overpays(offers, day, dear, quantity, loose) {
+          is_listed(found, day, dear, quantity, loose)
+        }
+      }
+    }
+  }
+}
+
 // Returns the overcharges within the window, in the order of their prices' lines.
 pub fn overcharges(offers: [Offer], window: Period) -> List<Dated> {
+  proved require till.have_one_base_each(offers)
+  claim every dated in result { is_true(dated, offers, window) }
+  claim are_complete(result, offers, window)
+
   var found = List<Dated>()
-  for _, family in offers.group_by(offer => offer.base) {
-    found.append(join(stretches(family, window)))
+  families = offers.group_by(offer => offer.base)
+  for base, family in families {
+    invariant every dated in found { is_true(dated, offers, window) }
+    invariant every other, _ in families {
+      _rest.has(other) or has_all_for(found, offers, other, window)
+    }
+
+    more = overcharges_among(family, window)
+    proof a_family_stands_alone(more, offers, base, family, window)
+    spec before = found
+    spec added = more
+    found.append(more)
+    prove every other, _ in families {
+      if has_all_for(before, offers, other, window) { has_all_for(found, offers, other, window) }
+    } by {
+      more_misses_nothing(before, found, offers, other, window)
+    }
+
+    proof more_misses_nothing(added, found, offers, base, window)
   }
 
+  spec unsorted = found
   found.sort_by(dated => (dated.overcharge.bulk.line, dated.overcharge.loose.line))
+  prove every offer in offers { has_all_for(found, offers, offer.base, window) } by {
+    more_misses_nothing(unsorted, found, offers, offer.base, window)
+  }
+
+  proof families_are_everything(found, offers, window)
+  found
+}
+
+fn overcharges_among(family: [Offer], window: Period) -> List<Dated> {
+  claim every dated in result { is_true(dated, family, window) }
+  claim are_complete(result, family, window)
+
+  all = stretches(family, window)
+  found = join(all)
+  prove every day in window.first..=window.last {
+    every stretch in all {
+      if stretch.period.has(day) { are_complete_on(found, family, day) }
+    }
+  } by {
+    a_stretch_is_listed(found, all, stretch, family, day)
+  }
+
   found
 }
 
@@ -171,10 +252,4 @@ fn last_unchanged_day(offers: [Offer], rest: Period) -> Day {
   }
 
   last
-}
-
-proof fn same_offers_same_overcharges(found: [Overcharge], offers: [Offer], known: Int, day: Int) {
-  require bulk.are_exact(found, offers, known)
-  require every offer in offers { till.is_open(offer, day) == till.is_open(offer, known) }
-  claim bulk.are_exact(found, offers, day)
 }

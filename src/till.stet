@@ -33,6 +33,14 @@ pub spec fn is_offer_for(offer: Offer, price: Price, reductions: [Reduction?]) -
     and offer.units == reduction.units
 }
 
+pub spec fn have_one_base_each(all: [Offer]) -> Bool {
+  every a in all {
+    every b in all {
+      if a.product == b.product { a.base == b.base }
+    }
+  }
+}
+
 pub fn offers(catalog: Catalog, reductions: [Reduction?]) -> List<Offer> {
   // No offer is made up or altered, and no price of a reduced product is dropped.
   claim every offer in result {
@@ -45,6 +53,8 @@ pub fn offers(catalog: Catalog, reductions: [Reduction?]) -> List<Offer> {
         any offer in result { is_offer_for(offer, price, reductions) }
       }
   }
+
+  claim have_one_base_each(result)
 
   var found = List<Offer>()
   for price in catalog.prices {
