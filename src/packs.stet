@@ -1,6 +1,6 @@
-// Reduces each pack to its base units, and finds the packs that contain themselves.
-import graph
+// Reduces each pack to its base units, or says why it can't be.
 import ./catalog { Product }
+import ./nesting { unpacked }
 import ./records { Positive }
 
 // A product is `units` of the single `base`, inside `depth` layers of packaging.
@@ -42,10 +42,7 @@ pub fn reduce(products: [Product]) -> List<Reduction?> {
   claim are_right(products, result)
 
   var reductions = List<Reduction?>.filled(products.size, none)
-
-  // This order has each pack after what it holds, except on a loop.
-  for node in nesting(products).strongly_connected_components().order {
-    at = Size(node)
+  for at in nesting.of(products).order {
     if reductions[at] is not none { continue }
     reductions[at] = match products[at].contents {
       :single => Reduction { base: at, units: 1, depth: 0 }
@@ -63,39 +60,16 @@ fn wrap(contents: Reduction?, count: Int) -> Reduction? {
   Reduction { base: held.base, units, depth: held.depth + 1 }
 }
 
-fn nesting(products: [Product]) -> graph.Graph {
-  graph.Graph.of(products, (edges, product) => {
-    if product.contents is :pack(_, inner) { edges.add(inner) }
-  })
-}
-
-// Returns the packs on each loop. Each holds the next, and the last holds the first.
-pub fn loops(products: [Product]) -> List<List<Size>> {
-  var found = List<List<Size>>(), seen = Set<Int>()
-  for first, cycle in nesting(products).cycles() {
-    if cycle is not some(id) or seen.has(id) { continue }
-    seen.add(id)
-    var members: List<Size> = [first]
-    while products[members[members.size - 1]].contents is :pack(_, inner) and inner != first {
-      members.push(inner)
-    }
-
-    found.push(members)
-  }
-
-  found
-}
-
 // Returns each pack that has no reduction, and why.
 pub fn obstacles(products: [Product], reductions: [Reduction?]) -> List<(Size, Obstacle)> {
-  cycles = nesting(products).cycles()
+  is_on_loop = nesting.of(products).is_on_loop
   var found = List<(Size, Obstacle)>()
   for at, product in products {
     if reductions[at] is not none { continue }
     obstacle: Obstacle = match product.contents {
       :single => panic("a single is always reduced")
       :unknown(code) => :unknown_contents(code)
-      :pack(_, _) if cycles[at] is not none => :on_loop
+      :pack(_, _) if is_on_loop[at] => :on_loop
       :pack(0, _) => :empty
       :pack(_, inner) if reductions[inner] is none => :holds_unreduced(inner)
       :pack(_, _) => :too_many_units
@@ -105,13 +79,6 @@ pub fn obstacles(products: [Product], reductions: [Reduction?]) -> List<(Size, O
   }
 
   found
-}
-
-// The product that's found by opening `layers` packs, starting with `outer`.
-pub spec fn unpacked(products: [Product], outer: Int, layers: Int) -> Int? {
-  if layers <= 0 { return outer }
-  product = products.get(outer) else return none
-  if product.contents is :pack(_, inner) { unpacked(products, inner, layers - 1) } else { none }
 }
 
 pub proof fn a_loop_is_never_reduced(

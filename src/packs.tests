@@ -15,7 +15,7 @@ test "a pack on a loop isn't reduced, and nor is one that holds it" {
     "pack;OUT;;;2;B", "pack;A;;;1;C", "pack;B;;;1;A", "pack;C;;;1;B", "pack;SELF;;;0;SELF",
   ])
   expect reduce(products).all(reduction => reduction is none)
-  expect loops(products) == [[1, 3, 2], [4]]
+  expect nesting.loops(products) == [[1, 3, 2], [4]]
   expect obstacles(products, reduce(products))
     == [(0, :holds_unreduced(2)), (1, :on_loop), (2, :on_loop), (3, :on_loop), (4, :on_loop)]
 }
@@ -45,7 +45,7 @@ test "every way to nest five products agrees with opening them by hand" {
     })
 
     reductions = reduce(products)
-    found_loops = loops(products)
+    found_loops = nesting.loops(products)
     for outer in 0..5 {
       var at = outer, units = 1, contains_itself = false
       for _ in 0..5 {

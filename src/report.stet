@@ -6,6 +6,7 @@ import ./catalog { Catalog, Product }
 import ./counts
 import ./days { Period }
 import ./money { UnitPrice }
+import ./nesting
 import ./packs { Reduction }
 import ./schedule { Dated }
 import ./till
@@ -110,7 +111,7 @@ fn shared_barcodes(catalog: Catalog) -> List<Finding> {
 }
 
 fn looping_packs(products: [Product]) -> List<Finding> {
-  packs.loops(products).map(members => {
+  nesting.loops(products).map(members => {
     path = (members + [members[0]]).map(member => copy products[member].code).join(" > ")
     about(products[members[0]], "contains itself, so it isn't priced: {path}")
   })
