@@ -25,11 +25,13 @@ pub spec fn contains_itself(products: [Product], pack: Int) -> Bool {
   }
 }
 
-// Each pack comes after what it holds, unless it contains itself.
+// No pack comes before what it holds, unless it contains itself.
 pub spec fn is_inside_out(products: [Product], order: [Size]) -> Bool {
-  every at, pack in order {
-    if held_by(products, pack) is some(inner) and not contains_itself(products, pack) {
-      any earlier in 0..at { order[earlier] == inner }
+  every later in 0..order.size {
+    every earlier in 0..later {
+      if held_by(products, order[earlier]) == order[later] {
+        contains_itself(products, order[earlier])
+      }
     }
   }
 }
@@ -68,6 +70,7 @@ pub fn of(products: [Product]) -> Nesting {
       is_on_loop[at] == (is_seen[at] and contains_itself(products, at))
     }
 
+    invariant every at in order { is_seen.get(at) == true }
     invariant is_inside_out(products, order)
 
     if is_seen[first] { continue }

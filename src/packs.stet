@@ -1,6 +1,6 @@
 // Reduces each pack to its base units, or says why it can't be.
 import ./catalog { Product }
-import ./nesting { unpacked }
+import ./nesting { contains_itself, unpacked }
 import ./records { Positive }
 
 // A product is `units` of the single `base`, inside `depth` layers of packaging.
@@ -37,12 +37,37 @@ spec fn is_right(
   }
 }
 
+// A product only goes without a reduction if something stands in the way.
+pub spec fn are_complete(products: [Product], reductions: [Reduction?]) -> Bool {
+  every at in 0..products.size { is_settled(products, reductions, at) }
+}
+
+pub spec fn is_settled(products: [Product], reductions: [Reduction?], at: Int) -> Bool {
+  if not 0 <= at < products.size or reductions.size != products.size { return false }
+  reductions[at] is not none or match products[at].contents {
+    :single => false
+    :pack(count, inner) => contains_itself(products, at)
+      or inner < reductions.size
+        and if reductions[inner] is some(held) {
+          count == 0 or count * held.units > Int.max_value()
+        } else {
+          true
+        }
+    :unknown(_) => true
+  }
+}
+
 // Returns each product's reduction, if it has one.
 pub fn reduce(products: [Product]) -> List<Reduction?> {
   claim are_right(products, result)
+  claim are_complete(products, result)
 
   var reductions = List<Reduction?>.filled(products.size, none)
-  for at in nesting.of(products).order {
+  order = nesting.of(products).order
+  for done, at in order {
+    invariant are_right(products, reductions)
+    invariant every earlier in 0..done { is_settled(products, reductions, order[earlier]) }
+
     if reductions[at] is not none { continue }
     reductions[at] = match products[at].contents {
       :single => Reduction { base: at, units: 1, depth: 0 }
@@ -60,8 +85,41 @@ fn wrap(contents: Reduction?, count: Int) -> Reduction? {
   Reduction { base: held.base, units, depth: held.depth + 1 }
 }
 
+pub spec fn stands_in_the_way(
+  products: [Product],
+  reductions: [Reduction?],
+  at: Int,
+  obstacle: Obstacle,
+) -> Bool {
+  product = products.get(at) else return false
+  match (obstacle, product.contents) {
+    (:on_loop, _) => contains_itself(products, at)
+    (:unknown_contents(named), :unknown(code)) => named == code
+    (:empty, :pack(count, _)) => count == 0
+    (:too_many_units, :pack(count, inner)) => inner < reductions.size
+      and reductions[inner] is some(held)
+      and count * held.units > Int.max_value()
+    (:holds_unreduced(named), :pack(_, inner)) =>
+      named == inner and inner < reductions.size and reductions[inner] is none
+    else => false
+  }
+}
+
 // Returns each pack that has no reduction, and why.
 pub fn obstacles(products: [Product], reductions: [Reduction?]) -> List<(Size, Obstacle)> {
+  proved require are_right(products, reductions) and are_complete(products, reductions)
+  claim every pair in result {
+    pair.0 < products.size
+      and reductions[pair.0] is none
+      and stands_in_the_way(products, reductions, pair.0, pair.1)
+  }
+
+  claim every at in 0..products.size {
+    if reductions[at] is none {
+      any pair in result { pair.0 == at }
+    }
+  }
+
   is_on_loop = nesting.of(products).is_on_loop
   var found = List<(Size, Obstacle)>()
   for at, product in products {

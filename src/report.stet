@@ -118,6 +118,8 @@ fn looping_packs(products: [Product]) -> List<Finding> {
 }
 
 fn unreduced_packs(products: [Product], reductions: [Reduction?]) -> List<Finding> {
+  proved require packs.are_right(products, reductions) and packs.are_complete(products, reductions)
+
   packs.obstacles(products, reductions).filter_map(((pack, obstacle)) => {
     reason: Text = match obstacle {
       :on_loop => return none  // It's listed with its loop.

@@ -115,10 +115,7 @@ proof fn order_grows(
   loop_start: Int,
 ) {
   require is_inside_out(products, order), is_descent(products, is_seen, path, loop_start)
-  require every at in 0..is_seen.size {
-    if is_seen[at] { order.has(at) }
-  }
-
+  require is_closed(products, is_seen), every at in order { is_seen.get(at) == true }
   require every at in loop_start..path.size { contains_itself(products, path[at]) }
   claim is_inside_out(products, order + path.reversed())
 }
