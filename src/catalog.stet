@@ -1,4 +1,6 @@
 // A whole product file, with each product's code replaced by its index in `products`.
+part proofs/catalog
+
 import ./records { Count, Item, Record, Terms }
 
 pub type Contents =
@@ -24,10 +26,56 @@ data Entry { line: Int, record: Record }
 // Where a product is in the catalog, and the line that first lists it.
 data Listing { index: Size, line: Int }
 
+pub spec fn Catalog.has_left_out(self, line: Int) -> Bool {
+  any bad in @bad_lines { bad.line == line }
+}
+
+// The catalog has all that the record says, for the product that it names.
+pub spec fn Catalog.has_record(self, line: Int, record: Record) -> Bool {
+  match record.fact {
+    :single(item) => any product in @products {
+      product.line == line
+        and product.code == record.code
+        and product.item == item
+        and product.contents == :single
+    }
+    :pack(item, count, inner_code) => any product in @products {
+      product.line == line
+        and product.code == record.code
+        and product.item == item
+        and is_pack_of(@products, product.contents, count, inner_code)
+    }
+    :barcode(text) => any barcode in @barcodes {
+      barcode.line == line
+        and barcode.text == text
+        and has_code(@products, barcode.product, record.code)
+    }
+    :price(terms) => any price in @prices {
+      price.line == line
+        and price.terms == terms
+        and has_code(@products, price.product, record.code)
+    }
+  }
+}
+
+pub spec fn is_pack_of(products: [Product], contents: Contents, count: Int, code: Str) -> Bool {
+  match contents {
+    :single => false
+    :pack(held, inner) => held == count and has_code(products, inner, code)
+    :unknown(missing) => missing == code and every product in products { product.code != code }
+  }
+}
+
+pub spec fn has_code(products: [Product], index: Int, code: Str) -> Bool {
+  0 <= index < products.size and products[index].code == code
+}
+
 // A bad line is set aside, so that one slip doesn't hide what's wrong with the rest of the store.
 pub fn parse(file: [u8]) -> Catalog {
   var entries = List<Entry>(), bad_lines = List<BadLine>(), line = 0
   for bytes in (file.strip_prefix("\u{feff}") else file).split('\n') {
+    invariant are_in_order(entries) and every entry in entries { entry.line <= line }
+
     line += 1
     parsed = records.parse(decode(bytes).trim()) catch e {
       bad_lines.push(BadLine { line, reason: e.reason })
@@ -49,8 +97,13 @@ fn decode(bytes: [u8]) -> Text {
 }
 
 fn list_products(entries: [Entry]) -> Map<Text, Listing> {
+  proved require are_in_order(entries)
+  claim are_listings(result, entries)
+
   var listings = Map<Text, Listing>()
-  for entry in entries {
+  for done, entry in entries {
+    invariant are_listings(listings, entries[..done])
+
     if entry.record.fact is :single(_) | :pack(_, _, _) and not listings.has(entry.record.code) {
       listings.put(entry.record.code, Listing { index: listings.size, line: entry.line })
     }
@@ -60,47 +113,71 @@ fn list_products(entries: [Entry]) -> Map<Text, Listing> {
 }
 
 fn link(entries: [Entry]) -> Catalog {
-  listings = list_products(entries)
-  var catalog = Catalog {}, regular_price_lines = Map<(Int, Int), Int>()
-  for entry in entries {
-    line = entry.line
-    code = entry.record.code
-    listing = listings.get(code) else {
-      catalog.set_aside(line, "no single or pack has the code {code}")
-      continue
-    }
-
-    match entry.record.fact {
-      :single(_) | :pack(_, _, _) if listing.line != line =>
-        catalog.set_aside(line, "{code} is already listed on line {listing.line}")
-      :single(item) => catalog.products.push(Product { line, code, item, contents: :single })
-      :pack(item, count, inner_code) => {
-        contents: Contents = match listings.get(inner_code) {
-          some(inner) => :pack(count, inner.index)
-          none => :unknown(inner_code)
-        }
-
-        catalog.products.push(Product { line, code, item, contents })
-      }
-      :barcode(text) => catalog.barcodes.push(Barcode { line, product: listing.index, text })
-      :price(terms) => {
-        if terms.promotion is none {
-          first_line = regular_price_lines.get_or_insert((listing.index, terms.minimum), line)
-          if first_line != line {
-            catalog.set_aside(
-              line,
-              "{code} already has a price for that quantity on line {first_line}",
-            )
-            continue
-          }
-        }
-
-        catalog.prices.push(Price { line, product: listing.index, terms })
-      }
-    }
+  proved require are_in_order(entries)
+  claim every entry in entries {
+    result.has_left_out(entry.line) or result.has_record(entry.line, entry.record)
   }
 
+  listings = list_products(entries)
+  var catalog = Catalog {}, regular_price_lines = Map<(Int, Int), Int>()
+  for done, entry in entries {
+    invariant has_listed(catalog.products, listings, entries[..done])
+    invariant every earlier in entries[..done] { is_linked(catalog, listings, earlier) }
+
+    spec before = catalog
+    catalog.add(entry, listings, edit regular_price_lines)
+    proof products_keep_up(before.products, catalog.products, listings, entries, done)
+  }
+
+  proof all_is_linked(catalog, listings, entries)
   catalog
+}
+
+fn Catalog.add(
+  edit self,
+  entry: Entry,
+  listings: Map<Text, Listing>,
+  edit regular_price_lines: Map<(Int, Int), Int>,
+) {
+  claim is_linked(self, listings, entry)
+  claim every earlier: Entry {
+    if is_linked(old self, listings, earlier) { is_linked(self, listings, earlier) }
+  }
+
+  claim has_added(old @products, @products, listings, entry)
+
+  line = entry.line
+  code = entry.record.code
+  listing = listings.get(code) else {
+    @set_aside(line, "no single or pack has the code {code}")
+    return
+  }
+
+  match entry.record.fact {
+    :single(_) | :pack(_, _, _) if listing.line != line =>
+      @set_aside(line, "{code} is already listed on line {listing.line}")
+    :single(item) => @products.push(Product { line, code, item, contents: :single })
+    :pack(item, count, inner_code) => {
+      contents: Contents = match listings.get(inner_code) {
+        some(inner) => :pack(count, inner.index)
+        none => :unknown(inner_code)
+      }
+
+      @products.push(Product { line, code, item, contents })
+    }
+    :barcode(text) => @barcodes.push(Barcode { line, product: listing.index, text })
+    :price(terms) => {
+      if terms.promotion is none {
+        first_line = regular_price_lines.get_or_insert((listing.index, terms.minimum), line)
+        if first_line != line {
+          @set_aside(line, "{code} already has a price for that quantity on line {first_line}")
+          return
+        }
+      }
+
+      @prices.push(Price { line, product: listing.index, terms })
+    }
+  }
 }
 
 fn Catalog.set_aside(edit self, line: Int, take reason: Text) {
