@@ -70,14 +70,38 @@ pub spec fn has_code(products: [Product], index: Int, code: Str) -> Bool {
   0 <= index < products.size and products[index].code == code
 }
 
+pub spec fn lines_of(file: [u8]) -> List<List<u8>> {
+  (file.strip_prefix("\u{feff}") else file).parts('\n')
+}
+
 // A bad line is set aside, so that one slip doesn't hide what's wrong with the rest of the store.
 pub fn parse(file: [u8]) -> Catalog {
+  // Each line is listed as left out, or else it was read, and any record on it is in the catalog.
+  claim every at, bytes in lines_of(file) {
+    result.has_left_out(at + 1)
+      or (read_line(bytes) returns parsed
+        and if parsed is some(record) { result.has_record(at + 1, record) } else { true })
+  }
+
+  (entries, bad_lines) = read_lines(file)
+  var catalog = link(entries)
+  catalog.bad_lines.append(bad_lines)
+  catalog.bad_lines.sort_by(bad => bad.line)
+  catalog
+}
+
+fn read_lines(file: [u8]) -> (List<Entry>, List<BadLine>) {
+  claim are_in_order(result.0)
+  claim every at, bytes in lines_of(file) { is_read(result.0, result.1, at + 1, bytes) }
+
   var entries = List<Entry>(), bad_lines = List<BadLine>(), line = 0
   for bytes in (file.strip_prefix("\u{feff}") else file).split('\n') {
+    invariant 0 <= line <= lines_of(file).size and _rest.remaining() == lines_of(file)[line..]
     invariant are_in_order(entries) and every entry in entries { entry.line <= line }
+    invariant every at in 0..line { is_read(entries, bad_lines, at + 1, lines_of(file)[at]) }
 
     line += 1
-    parsed = records.parse(decode(bytes).trim()) catch e {
+    parsed = read_line(bytes) catch e {
       bad_lines.push(BadLine { line, reason: e.reason })
       continue
     }
@@ -85,11 +109,20 @@ pub fn parse(file: [u8]) -> Catalog {
     if parsed is some(record) { entries.push(Entry { line, record }) }
   }
 
-  var catalog = link(entries)
-  catalog.bad_lines.append(bad_lines)
-  catalog.bad_lines.sort_by(bad => bad.line)
-  catalog
+  (entries, bad_lines)
 }
+
+spec fn is_read(entries: [Entry], bad_lines: [BadLine], line: Int, bytes: [u8]) -> Bool {
+  (any bad in bad_lines { bad.line == line })
+    or (read_line(bytes) returns parsed
+      and if parsed is some(record) {
+        any entry in entries { entry.line == line and entry.record == record }
+      } else {
+        true
+      })
+}
+
+pub fn read_line(bytes: [u8]) -> Record? { records.parse(decode(bytes).trim()) }
 
 // Many Brazilian store systems still export Latin-1.
 fn decode(bytes: [u8]) -> Text {

@@ -29,3 +29,54 @@ test "a byte-order mark, CR LF and Latin-1 are read" {
   expect catalog.products.map(product => (product.line, copy product.item.name))
     == [(1, "Pão"), (3, "Pão")]
 }
+
+type Code = a | b | c
+
+type Line =
+  | single(Code)
+  | pack(Code, inner: Code)
+  | barcode(Code)
+  | price(Code, is_for_two: Bool)
+  | promo(Code)
+  | comment
+  | blank
+  | nonsense
+
+fn Line.text(self) -> Text {
+  match self {
+    :single(code) => "single;{code};Lata"
+    :pack(code, inner) => "pack;{code};Fardo;;6;{inner}"
+    :barcode(code) => "barcode;{code};96385074"
+    :price(code, is_for_two) => "price;{code};{if is_for_two { 2 } else { 1 }};3"
+    :promo(code) => "promo;{code};1;2;2027-01-08;2027-01-09"
+    :comment => "# price;a;1;3"
+    :blank => ";;"
+    :nonsense => "price;a;1"
+  }
+}
+
+fn lists(lines: [Line], code: Code) -> Bool {
+  lines.any(line => line is :single(own) | :pack(own, _) and own == code)
+}
+
+test "a line is left out only for a reason, and is otherwise used once" (lines: List<Line>) {
+  var used = List<Int>(), left_out = List<Int>()
+  for at, line in lines {
+    is_sound = match line {
+      :single(code) | :pack(code, _) => not lists(lines[..at], code)
+      :barcode(code) | :promo(code) => lists(lines, code)
+      :price(code, _) => lists(lines, code) and not lines[..at].has(line)
+      :comment | :blank => continue
+      :nonsense => false
+    }
+
+    if is_sound { used.push(at + 1) } else { left_out.push(at + 1) }
+  }
+
+  catalog = parse(lines.map(line => line.text()).join("\n"))
+  kept = catalog.products.map(product => product.line)
+    + catalog.barcodes.map(barcode => barcode.line)
+    + catalog.prices.map(price => price.line)
+  expect kept.sorted() == used
+  expect catalog.bad_lines.map(bad => bad.line) == left_out
+}

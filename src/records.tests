@@ -50,3 +50,30 @@ test "a line that's wrong is refused with its reason" {
 test "a comment can't hide a record behind a lone CR" {
   expect refusal("# prices\rprice;A;1;3") == "a CR isn't followed by an LF"
 }
+
+type Piece = semicolon | quote | space | hash | return_key | word | record
+
+fn Piece.text(self) -> Str {
+  match self {
+    :semicolon => ";"
+    :quote => "\""
+    :space => " "
+    :hash => "#"
+    :return_key => "\r"
+    :word => "x"
+    :record => "price;A;1;3"
+  }
+}
+
+test "no short line with a word in it is passed over, unless it's a comment with no CR" {
+  kinds = Piece.all.size
+  for size in 1..=5 {
+    for choice in 0..kinds.pow(size) {
+      pieces = List.filled_by(size, at => Piece.all[choice / kinds.pow(at) % kinds])
+      line = pieces.map(piece => copy piece.text()).join("")
+      record = parse(line) catch _ { continue }
+      is_comment = pieces.first_where(piece => piece != :space) == :hash and not line.has('\r')
+      expect record is not none or is_comment or not (pieces.has(:word) or pieces.has(:record))
+    }
+  }
+}
