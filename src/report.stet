@@ -24,10 +24,36 @@ data Finding { headline: Text, details: List<Text> = [] }
 
 data Section { title: Text, findings: List<Finding> }
 
+pub spec fn has_good_barcodes(catalog: Catalog) -> Bool {
+  every barcode in catalog.barcodes { barcodes.is_gtin(barcode.text) }
+}
+
+pub spec fn shares_no_barcode(catalog: Catalog) -> Bool {
+  every a in catalog.barcodes {
+    every b in catalog.barcodes { not barcodes.clash(a, b) }
+  }
+}
+
+pub spec fn has_no_loop(products: [Product]) -> Bool {
+  every pack in 0..products.size { not nesting.contains_itself(products, pack) }
+}
+
 pub fn check(catalog: Catalog, limits: counts.Limits, window: Period) -> Report {
   // A file that couldn't be read in full, or that came out empty, never gets a clean report.
   claim (result.verdict == :incomplete)
     == (catalog.bad_lines.size > 0 or catalog.products.size == 0)
+
+  // Any other is clean just when there's nothing wrong with it.
+  claim if result.verdict != :incomplete {
+    reduced = packs.reduce(catalog.products)
+    (result.verdict == :clean)
+      == (has_good_barcodes(catalog)
+        and shares_no_barcode(catalog)
+        and has_no_loop(catalog.products)
+        and (every reduction in reduced { reduction is not none })
+        and counts.doubts(catalog, reduced, limits).size == 0
+        and schedule.are_fair(till.offers(catalog, reduced), window))
+  }
 
   reductions = packs.reduce(catalog.products)
   sections = [
@@ -85,10 +111,14 @@ fn summary(catalog: Catalog, window: Period, problem_count: Int) -> Text {
 }
 
 fn bad_lines(catalog: Catalog) -> List<Finding> {
+  claim result.size == catalog.bad_lines.size
+
   catalog.bad_lines.map(bad => Finding { headline: "line {bad.line}: {bad.reason}" })
 }
 
 fn bad_barcodes(catalog: Catalog) -> List<Finding> {
+  claim (result.size == 0) == has_good_barcodes(catalog)
+
   catalog.barcodes.filter_map(barcode => {
     reason: Text = match try barcodes.fault(barcode.text) {
       :not_digits => "isn't all digits"
@@ -102,6 +132,9 @@ fn bad_barcodes(catalog: Catalog) -> List<Finding> {
 }
 
 fn shared_barcodes(catalog: Catalog) -> List<Finding> {
+  claim (result.size == 0) == shares_no_barcode(catalog)
+  claim result.size == barcodes.shared(catalog.barcodes).size
+
   barcodes.shared(catalog.barcodes).map(group => Finding {
     headline: "{group[0].text} rings up more than one product",
     details: group.map(
@@ -111,6 +144,9 @@ fn shared_barcodes(catalog: Catalog) -> List<Finding> {
 }
 
 fn looping_packs(products: [Product]) -> List<Finding> {
+  claim (result.size == 0) == has_no_loop(products)
+  claim result.size == nesting.loops(products).size
+
   nesting.loops(products).map(members => {
     path = (members + [members[0]]).map(member => copy products[member].code).join(" > ")
     about(products[members[0]], "contains itself, so it isn't priced: {path}")
@@ -119,6 +155,9 @@ fn looping_packs(products: [Product]) -> List<Finding> {
 
 fn unreduced_packs(products: [Product], reductions: [Reduction?]) -> List<Finding> {
   proved require packs.are_right(products, reductions) and packs.are_complete(products, reductions)
+  claim if has_no_loop(products) {
+    (result.size == 0) == every reduction in reductions { reduction is not none }
+  }
 
   packs.obstacles(products, reductions).filter_map(((pack, obstacle)) => {
     reason: Text = match obstacle {
@@ -138,6 +177,8 @@ fn doubtful_counts(
   reductions: [Reduction?],
   limits: counts.Limits,
 ) -> List<Finding> {
+  claim result.size == counts.doubts(catalog, reductions, limits).size
+
   products = catalog.products
   counts.doubts(catalog, reductions, limits).map(((pack, doubt)) => {
     reason: Text = match doubt {
@@ -156,6 +197,8 @@ fn doubtful_counts(
 
 // Gives one finding for each price that needs a look, with everything that undercuts it.
 fn dearer_offers(catalog: Catalog, reductions: [Reduction?], window: Period) -> List<Finding> {
+  claim (result.size == 0) == schedule.are_fair(till.offers(catalog, reductions), window)
+
   overcharges = schedule.overcharges(till.offers(catalog, reductions), window)
   overcharges.group_by(dated => dated.overcharge.bulk).map((offer, group) => {
     product = label(catalog.products[offer.product])

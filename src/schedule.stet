@@ -51,11 +51,24 @@ pub spec fn are_complete_on(found: [Dated], offers: [Offer], day: Int) -> Bool {
   }
 }
 
+// Nobody overpays, for any quantity on any day of the window.
+pub spec fn are_fair(offers: [Offer], window: Period) -> Bool {
+  opaque
+  every day in window.first..=window.last {
+    every dear in offers {
+      every loose in offers {
+        every quantity: Int { not bulk.overpays(offers, day, dear, quantity, loose) }
+      }
+    }
+  }
+}
+
 // Returns the overcharges within the window, in the order of their prices' lines.
 pub fn overcharges(offers: [Offer], window: Period) -> List<Dated> {
   proved require till.have_one_base_each(offers)
   claim every dated in result { is_true(dated, offers, window) }
   claim are_complete(result, offers, window)
+  claim (result.size == 0) == are_fair(offers, window)
 
   var found = List<Dated>()
   families = offers.group_by(offer => offer.base)
@@ -86,6 +99,7 @@ pub fn overcharges(offers: [Offer], window: Period) -> List<Dated> {
   }
 
   proof families_are_everything(found, offers, window)
+  proof none_just_when_fair(found, offers, window)
   found
 }
 

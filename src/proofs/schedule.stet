@@ -91,3 +91,17 @@ proof fn families_are_everything(found: [Dated], offers: [Offer], window: Period
   require every offer in offers { has_all_for(found, offers, offer.base, window) }
   claim are_complete(found, offers, window)
 }
+
+proof fn none_just_when_fair(found: [Dated], offers: [Offer], window: Period) {
+  require every dated in found { is_true(dated, offers, window) }
+  require are_complete(found, offers, window)
+  claim (found.size == 0) == are_fair(offers, window)
+
+  if found.first() is some(dated) {
+    day = dated.periods[0].first
+    overcharge = dated.overcharge
+    prove is_among(day, dated.periods)
+    prove window.has(day)
+      and bulk.overpays(offers, day, overcharge.bulk, overcharge.least, overcharge.loose)
+  }
+}
