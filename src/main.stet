@@ -28,6 +28,14 @@ fn tomorrow() -> days.Day {
 }
 
 fn main() -> u8 {
+  // Past the options, the exit code is 2 unless the file was read to its end and its report was
+  // printed in full. Then it's the report's verdict.
+  claim result == 2 or cli.report called or any report.check(parsed, _, _) returned checked {
+    result == checked.verdict.exit_code
+      and io.printed() == checked.text.bytes
+      and any io.Reader.read_all returned bytes { parsed == catalog.parse(bytes) }
+  }
+
   options = cli.read<Options>("packcheck") catch e { return cli.report(e) }
   first = (options.from?.day_number() else tomorrow()) catch e {
     return io.report(2, "packcheck: can't tell tomorrow's date without --from: {e}")
