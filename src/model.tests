@@ -1,8 +1,10 @@
 // Compares the price check with a shopper who tries every quantity on every day. The shopper is
 // written from the rules in README.md, and shares no code with the checker.
 import ./catalog
+import ./counts
 import ./days { Period }
 import ./packs
+import ./report
 import ./schedule
 import ./till
 
@@ -101,8 +103,12 @@ fn shop(tags: [Tag], date: Int) -> List<Sighting> {
   seen
 }
 
+fn load(tags: [Tag]) -> catalog.Catalog {
+  catalog.parse(tags.map(tag => tag.line() + "\n").join("") + products)
+}
+
 fn check(tags: [Tag], first: Date, last: Date) -> List<Sighting> {
-  parsed = catalog.parse(tags.map(tag => tag.line() + "\n").join("") + products)
+  parsed = load(tags)
   offers = till.offers(parsed, packs.reduce(parsed.products))
   var seen = List<Sighting>()
   for dated in schedule.overcharges(offers, Period { first: first - 1, last: last - 1 }) {
@@ -123,4 +129,55 @@ test "the checker finds just what the shopper does" (tags: Tags, a: Date, b: Dat
   var expected = List<Sighting>()
   for date in min(a, b)..=max(a, b) { expected.append(shop(tags, date)) }
   expect check(tags, min(a, b), max(a, b)).sorted() == expected.sorted()
+}
+
+// The numbers in a line of the report, so that 1970-01-05 gives three.
+fn numbers_in(text: Str) -> List<Int> {
+  text.bytes.split_where(byte => not byte.is_digit()).filter_map(digits => digits.to_int())
+}
+
+// Reads "on 1970-01-01, and from 1970-01-03 to 1970-01-04".
+fn read_dates(text: Str) -> List<Int> {
+  var dates = List<Int>()
+  for period in text.split(',') {
+    numbers = numbers_in(period)
+    first = numbers[2]
+
+    // Periods are in order, and two that touch are printed as one.
+    expect dates.all(date => date + 1 < first)
+    for date in first..=numbers[numbers.size - 1] { dates.push(date) }
+  }
+
+  dates
+}
+
+// Reads "buying 2", "buying 2 to 5" or "buying 2 or more".
+fn read_quantities(text: Str) -> (Int, Int) {
+  numbers = numbers_in(text)
+  (numbers[0], if text.ends_with("or more") { most_quantity } else { numbers[numbers.size - 1] })
+}
+
+fn read_report(text: Str) -> List<Sighting> {
+  (_, some(section)) = text.cut_text("Bulk offers dearer than loose items") else return []
+  var seen = List<Sighting>(), bulk_line = 0
+  lines = section.lines()
+  for at, line in lines {
+    if line.starts_with("  line ") { bulk_line = numbers_in(line)[0] }
+    (buying, some(rest)) = line.cut_text(" costs ") else continue
+    (least, most) = read_quantities(buying)
+    loose_line = numbers_in(rest).last() else panic("it ends with the looser price's line")
+    for date in read_dates(lines[at + 1]) {
+      for quantity in least..=most { seen.push((date, quantity, bulk_line, loose_line)) }
+    }
+  }
+
+  seen
+}
+
+test "the report prints just what the shopper finds" (tags: Tags, a: Date, b: Date) {
+  var expected = List<Sighting>()
+  for date in min(a, b)..=max(a, b) { expected.append(shop(tags, date)) }
+  limits = counts.Limits { max_count: 1000, packaging_percent: 25 }
+  printed = report.check(load(tags), limits, Period { first: min(a, b) - 1, last: max(a, b) - 1 })
+  expect read_report(printed.text).sorted() == expected.sorted()
 }

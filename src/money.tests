@@ -42,3 +42,24 @@ test "the closest unit prices are told apart" {
   (high, low) = apart((1, Int.max_value() - 1), (1, Int.max_value()))
   expect high != low
 }
+
+// Expects that the digits shown are the price's own, and that "..." marks just a price with more.
+fn expect_cut_off(shown: Str, price: (u16, Int)) {
+  (whole, some(decimals)) =
+    shown.trim_prefix("R$ ").trim_suffix("...").cut(',') else panic("an amount has a comma")
+  scaled = Int(price.0) * 10.pow(decimals.size - 2)
+  expect "{whole}{decimals}".to_int() == scaled / price.1
+  expect shown.ends_with("...") == (scaled % price.1 != 0)
+}
+
+type Units = Int where 1 <= it <= 1000
+
+test "any two unit prices are shown apart, and never rounded" (a: (u16, Units), b: (u16, Units)) {
+  difference = Int(a.0) * b.1 - Int(b.0) * a.1
+  if difference == 0 { return }
+  (dearer, cheaper) = if difference > 0 { (a, b) } else { (b, a) }
+  (high, low) = apart((dearer.0, dearer.1), (cheaper.0, cheaper.1))
+  expect high != low
+  expect_cut_off(high, (dearer.0, dearer.1))
+  expect_cut_off(low, (cheaper.0, cheaper.1))
+}
