@@ -43,3 +43,79 @@ test "a pack shouldn't cost the same as one of the things in it, except on promo
   expect doubts_in([priced, each("price;SIX;1;3,51", "promo;SIX;1;3,50;2027-01-08;2027-01-08")])
     == []
 }
+
+test "a pack is doubted for a lower price too, but only by the regular prices for one" {
+  priced = "{can}\npack;SIX;;;6;CAN\nprice;CAN;1;3,50"
+  expect doubts_in([priced, "price;SIX;1;3,49"]) == [:priced_as_one(6, 0, 349)]
+  expect doubts_in([priced, "price;SIX;1;20", each("price;SIX;2;3", "price;CAN;2;20")]) == []
+  expect doubts_in([can, "pack;P;;;1;CAN", "price;CAN;1;3", "price;P;1;3"]) == [:only_one]
+}
+
+type Few = Int where 0 <= it <= 4
+
+// A product's code is its position. It's a single unless it holds `.0` of the product `.1`.
+data Sample { holds: (Few, Few)?, hundred_grams: Few, reais: Few?, reais_from_two: Few? }
+
+fn Sample.lines(self, code: Int) -> Text {
+  item = "{code};Lata;{@hundred_grams * 100}"
+  var text: Text = if @holds is some((count, inner)) {
+    "pack;{item};{count};{inner}"
+  } else {
+    "single;{item}"
+  }
+
+  if @reais is some(reais) { text.add("\nprice;{code};1;{reais}") }
+  if @reais_from_two is some(reais) { text.add("\nprice;{code};2;{reais}") }
+  text
+}
+
+// Each product inside a pack, from the outermost, and how many of it there are. It's empty for a
+// single, and for a pack that doesn't come down to some number of singles.
+fn open_by_hand(samples: [Sample], pack: Int) -> List<(Size, Positive)> {
+  var inside = List<(Size, Positive)>(), at = pack, total = 1
+  while samples[at].holds is some((count, inner)) {
+    if count == 0 or inside.size == samples.size { return [] }
+    total *= count
+    at = inner
+    inside.push((inner, total))
+  }
+
+  inside
+}
+
+fn doubt_by_hand(samples: [Sample], pack: Int) -> List<Doubt> {
+  inside = open_by_hand(samples, pack)
+  (inner, count) = inside.first() else return []
+  var found = List<Doubt>()
+  if count == 1 { found.push(:only_one) }
+  if count > 3 { found.push(:above_limit(count)) }
+  grams = samples[pack].hundred_grams * 100
+  if grams > 0
+      and inside.first_where(((at, _)) => samples[at].hundred_grams > 0) is some((at, total)) {
+    grams_each = samples[at].hundred_grams * 100
+    if not 95 * total * grams_each <= 100 * grams <= 150 * total * grams_each {
+      found.push(:wrong_weight(Weighing { grams, count: total, inner: at, grams_each }))
+    }
+  }
+
+  if count >= 2
+      and samples[pack].reais is some(reais)
+      and samples[inner].reais is some(reais_each)
+      and reais <= reais_each {
+    found.push(:priced_as_one(count, inner, reais * 100))
+  }
+
+  found
+}
+
+test "the doubts are those found by opening each pack by hand" (samples: [Sample; 5]) {
+  catalog = catalogs.parse(List.filled_by(5, at => samples[at].lines(at)).join("\n"))
+  expect catalog.bad_lines == []
+  var expected = List<(Size, Doubt)>()
+  for pack in 0..5 {
+    for doubt in doubt_by_hand(samples, pack) { expected.push((pack, doubt)) }
+  }
+
+  limits = Limits { max_count: 3, packaging_percent: 50 }
+  expect doubts(catalog, packs.reduce(catalog.products), limits) == expected
+}
