@@ -77,3 +77,10 @@ test "no short line with a word in it is passed over, unless it's a comment with
     }
   }
 }
+
+test "any weight, count and terms read back" (grams: Positive, count: Count, terms: Terms) {
+  expect fact_of("pack;A;Fardo;{grams};{count};B")
+    == :pack(Item { name: "Fardo", grams }, count, "B")
+  price = "{terms.minimum};{terms.centavos / 100},{(terms.centavos % 100).zero_pad(2)}"
+  expect fact_of("price;A;{price}") == :price(Terms { ..terms, promotion: none })
+}

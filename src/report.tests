@@ -105,6 +105,41 @@ test "a pack that contains itself is never priced" {
   ]
 }
 
+test "every loop and every shared barcode is printed, with all of its lines" {
+  expect findings([
+    "single;CAN;La\u{1b}ta",
+    "pack;A;Fardo;;6;B",
+    "pack;B;Caixa;;4;A",
+    "pack;C;Palete;;50;C",
+    "barcode;CAN;96385074",
+    "barcode;A;036000291452",
+    "barcode;B;00000096385074",
+    "barcode;C;0036000291452",
+    "barcode;C;000096385074",
+  ])
+    == [
+      "Shared barcodes (2)",
+      "  96385074 rings up more than one product",
+      "    line 5: CAN (La\u{fffd}ta)",
+      "    line 7: B (Caixa)",
+      "    line 9: C (Palete)",
+      "  036000291452 rings up more than one product",
+      "    line 6: A (Fardo)",
+      "    line 8: C (Palete)",
+      "Packs that contain themselves (2)",
+      "  line 2: A (Fardo) contains itself, so it isn't priced: A > B > A",
+      "  line 4: C (Palete) contains itself, so it isn't priced: C > C",
+    ]
+}
+
+test "a pack with too many units to count says so" {
+  expect findings(["single;CAN;Lata", "pack;A;Fardo;;2;CAN", "pack;B;Caixa;;{Int.max_value()};A"])
+    == [
+      "Other packs that can't be priced (1)",
+      "  line 3: B (Caixa) holds more base units than can be counted",
+    ]
+}
+
 test "a damaged file always gets a report" (changes: List<(u16, u8)>, length: u16) {
   var file = copy example
   for (position, byte) in changes { file[Int(position) % example.size] = byte }

@@ -48,3 +48,12 @@ test "only days in the window count" {
   expect dated([promo("CAN", "3", 1, 7), promo("CAN", "3", 21, 31)]) == []
   expect dated([promo("CAN", "3", 1, 31)]) == [(2, 3, [(8, 20)])]
 }
+
+test "overcharges are in the order of their lines, and not of their goods or days" {
+  expect dated([
+    promo("CAN", "3,10", 12, 12),
+    promo("CAN", "3", 10, 10),
+    "price;SALT;2;2\nprice;SALT;1;1\nsingle;SALT;Sal",
+    promo("SIX", "22", 8, 8),
+  ]) == [(2, 3, [(12, 12)]), (2, 4, [(10, 10)]), (5, 6, [(8, 20)]), (8, 1, [(8, 8)])]
+}
