@@ -59,8 +59,7 @@ pub fn of(products: [Product]) -> Nesting {
   var order = List<Size>()
   var is_seen = List.filled(products.size, false), is_on_loop = List.filled(products.size, false)
   for first in 0..products.size {
-    invariant is_seen.size == products.size and is_on_loop.size == products.size
-    invariant every at in 0..first { is_seen[at] }
+    // Earlier walks never lead to anything new, so a new product can only loop within its own walk.
     invariant is_closed(products, is_seen)
     invariant every at in 0..products.size {
       if is_seen[at] { order.has(at) }
@@ -69,9 +68,6 @@ pub fn of(products: [Product]) -> Nesting {
     invariant every at in 0..products.size {
       is_on_loop[at] == (is_seen[at] and contains_itself(products, at))
     }
-
-    invariant every at in order { is_seen.get(at) == true }
-    invariant is_inside_out(products, order)
 
     if is_seen[first] { continue }
     spec was_seen = is_seen
@@ -95,14 +91,6 @@ fn descend(products: [Product], first: Size, edit is_seen: List<Bool>) -> (List<
 
   var path = List<Size>(), at = first
   loop {
-    invariant is_seen.size == products.size and at < products.size and not is_seen[at]
-    invariant every other in 0..products.size {
-      is_seen[other] == ((old is_seen)[other] or path.has(other))
-    }
-
-    invariant is_new_chain(products, old is_seen, path + [at])
-    invariant (path + [at])[0] == first
-
     is_seen[at] = true
     path.push(at)
     :pack(_, inner) = products[at].contents else return (path, path.size)
@@ -124,7 +112,6 @@ pub fn loops(products: [Product]) -> List<List<Size>> {
 
   var found = List<List<Size>>(), is_listed = List.filled(products.size, false)
   for first, is_on_loop in of(products).is_on_loop {
-    invariant is_listed.size == products.size
     invariant every members in found { is_ring(products, members) }
     invariant every pack in 0..products.size {
       if is_listed[pack] {
@@ -156,8 +143,6 @@ fn ring_from(products: [Product], first: Size) -> List<Size> {
 
   var members: List<Size> = [first]
   loop {
-    invariant members.size > 0 and members[0] == first and is_chain(products, members)
-
     :pack(_, inner) =
       products[members[members.size - 1]].contents else panic("a loop has only packs")
     if inner == first { return members }

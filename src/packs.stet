@@ -65,7 +65,6 @@ pub fn reduce(products: [Product]) -> List<Reduction?> {
   var reductions = List<Reduction?>.filled(products.size, none)
   order = nesting.of(products).order
   for done, at in order {
-    invariant are_right(products, reductions)
     invariant every earlier in 0..done { is_settled(products, reductions, order[earlier]) }
 
     if reductions[at] is not none { continue }

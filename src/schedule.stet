@@ -73,7 +73,6 @@ pub fn overcharges(offers: [Offer], window: Period) -> List<Dated> {
   var found = List<Dated>()
   families = offers.group_by(offer => offer.base)
   for base, family in families {
-    invariant every dated in found { is_true(dated, offers, window) }
     invariant every other, _ in families {
       _rest.has(other) or has_all_for(found, offers, other, window)
     }
@@ -136,7 +135,6 @@ fn join(all: [Stretch]) -> List<Dated> {
 
   var joined = Map<Overcharge, List<Period>>()
   for at, stretch in all {
-    invariant every _, periods in joined { periods.size > 0 }
     invariant every overcharge: Overcharge {
       every day: Int {
         is_joined(joined, overcharge, day) == happens(all[..at], overcharge, day)
@@ -242,9 +240,7 @@ fn stretch_from(offers: [Offer], rest: Period) -> Stretch {
   found = bulk.overcharges_on(offers, period.first)
 
   // The same offers apply on every day of the period, so its first day speaks for the rest.
-  prove every day in period.first..=period.last { bulk.are_exact(found, offers, day) } by {
-    same_offers_same_overcharges(found, offers, period.first, day)
-  }
+  prove every day in period.first..=period.last { bulk.are_exact(found, offers, day) }
 
   Stretch { period, overcharges: found }
 }

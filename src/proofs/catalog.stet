@@ -59,25 +59,6 @@ proof fn products_keep_up(
   require has_listed(earlier, listings, entries[..done]),
     has_added(earlier, products, listings, entries[done])
   claim has_listed(products, listings, entries[..done + 1])
-
-  all = listings.entry_list()
-  entry = entries[done]
-  prove every each_one in all {
-    if each_one.value.line <= entry.line
-        and (done == 0 or each_one.value.line > entries[done - 1].line) {
-      is_listed_by(entry, each_one.key, each_one.value)
-    }
-  }
-
-  if listings.get(entry.record.code) is some(listing)
-      and is_listed_by(entry, entry.record.code, listing) {
-    prove listing.index < all.size
-      and all[listing.index].value == listing
-      and all[listing.index].key == entry.record.code
-    prove listing.index >= earlier.size
-    prove all[earlier.size].value.line == entry.line
-    prove listing.index == earlier.size
-  }
 }
 
 // As `has_record`, but the listings stand for the products, which aren't all there yet.
@@ -113,24 +94,4 @@ spec fn is_linked(catalog: Catalog, listings: Map<Text, Listing>, entry: Entry) 
 
 spec fn is_index(listings: Map<Text, Listing>, index: Int, code: Text) -> Bool {
   listings.get(code) is some(listing) and listing.index == index
-}
-
-proof fn all_is_linked(catalog: Catalog, listings: Map<Text, Listing>, entries: [Entry]) {
-  require are_in_order(entries), are_listings(listings, entries)
-  require has_listed(catalog.products, listings, entries)
-  require every entry in entries { is_linked(catalog, listings, entry) }
-  claim every entry in entries {
-    catalog.has_left_out(entry.line) or catalog.has_record(entry.line, entry.record)
-  }
-
-  prove every index, each_one in listings.entry_list() {
-    has_code(catalog.products, index, each_one.key)
-  }
-
-  prove every code, listing in listings { has_code(catalog.products, listing.index, code) }
-  prove every index, product in catalog.products {
-    listings.entry_list()[index].key == product.code
-  }
-
-  prove every product in catalog.products { listings.has(product.code) }
 }

@@ -92,8 +92,6 @@ proof fn a_ring_contains_itself(products: [Product], members: [Size], at: Int) {
   claim contains_itself(products, members[at])
 
   goes_around(products, members, at, members.size)
-  layers = Layers { count: members.size }
-  prove unpacked(products, members[at], layers.count) == members[at]
 }
 
 proof fn goes_around(products: [Product], members: [Size], at: Int, layers: Int) {

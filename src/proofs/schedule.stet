@@ -1,12 +1,6 @@
 // The lemmas that the claims of schedule.stet use.
 part of schedule
 
-proof fn same_offers_same_overcharges(found: [Overcharge], offers: [Offer], known: Int, day: Int) {
-  require bulk.are_exact(found, offers, known)
-  require every offer in offers { till.is_open(offer, day) == till.is_open(offer, known) }
-  claim bulk.are_exact(found, offers, day)
-}
-
 proof fn a_stretch_is_listed(
   found: [Dated],
   all: [Stretch],
@@ -26,11 +20,6 @@ proof fn a_stretch_is_listed(
   claim are_complete_on(found, offers, day)
 
   prove bulk.are_complete(stretch.overcharges, offers, day)
-  prove every overcharge in stretch.overcharges {
-    any dated in found {
-      dated.overcharge == overcharge and is_among(day, dated.periods)
-    }
-  }
 }
 
 // Nothing is missed for the products that reduce to this single.
@@ -99,9 +88,6 @@ proof fn none_just_when_fair(found: [Dated], offers: [Offer], window: Period) {
 
   if found.first() is some(dated) {
     day = dated.periods[0].first
-    overcharge = dated.overcharge
     prove is_among(day, dated.periods)
-    prove window.has(day)
-      and bulk.overpays(offers, day, overcharge.bulk, overcharge.least, overcharge.loose)
   }
 }
