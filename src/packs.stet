@@ -138,26 +138,27 @@ pub fn obstacles(products: [Product], reductions: [Reduction?]) -> List<(Size, O
   found
 }
 
-pub proof fn a_loop_is_never_reduced(
-  products: [Product],
-  reductions: [Reduction?],
-  pack: Size,
-  layers: Size,
-) {
+pub proof fn a_loop_is_never_reduced(products: [Product], reductions: [Reduction?], pack: Size) {
   require are_right(products, reductions)  // As `reduce` claims of its result.
-  require pack < products.size, layers >= 1, unpacked(products, pack, layers) == pack
-  claim reductions[pack] is none
+  require pack < products.size
+  claim if contains_itself(products, pack) { reductions[pack] is none }
 
-  opening_lowers_depth(products, reductions, pack, layers)
+  prove every layers: nesting.Layers {
+    if layers.count >= 1 and unpacked(products, pack, layers.count) == pack {
+      reductions[pack] is none
+    }
+  } by {
+    opening_lowers_depth(products, reductions, pack, layers.count)
+  }
 }
 
 proof fn opening_lowers_depth(
   products: [Product],
   reductions: [Reduction?],
   outer: Size,
-  layers: Size,
+  layers: Int,
 ) {
-  require are_right(products, reductions), outer < products.size
+  require are_right(products, reductions), outer < products.size, layers >= 0
   claim if reductions[outer] is some(reduction)
       and unpacked(products, outer, layers) is some(found) {
     0 <= found < reductions.size

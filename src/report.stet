@@ -197,6 +197,7 @@ fn doubtful_counts(
 
 // Gives one finding for each price that needs a look, with everything that undercuts it.
 fn dearer_offers(catalog: Catalog, reductions: [Reduction?], window: Period) -> List<Finding> {
+  proved require packs.are_right(catalog.products, reductions)
   claim (result.size == 0) == schedule.are_fair(till.offers(catalog, reductions), window)
 
   overcharges = schedule.overcharges(till.offers(catalog, reductions), window)

@@ -2,6 +2,7 @@
 import ./catalog { Catalog, Price }
 import ./days { Day, Period }
 import ./money { Centavos }
+import ./nesting
 import ./packs { Reduction }
 import ./records { Positive }
 
@@ -19,8 +20,7 @@ pub data Offer {
 // An offer is charged from its minimum up to `most`, after which another takes over.
 pub data Tier { offer: Offer, most: Int? }
 
-// The offer has the price's own terms, for the goods that its product reduces to. So a pack with no
-// reduction, such as one that contains itself, has no offer.
+// The offer has the price's own terms, for the goods that its product reduces to.
 pub spec fn is_offer_for(offer: Offer, price: Price, reductions: [Reduction?]) -> Bool {
   offer.line == price.line
     and offer.product == price.product
@@ -42,6 +42,13 @@ pub spec fn have_one_base_each(all: [Offer]) -> Bool {
 }
 
 pub fn offers(catalog: Catalog, reductions: [Reduction?]) -> List<Offer> {
+  proved require packs.are_right(catalog.products, reductions)
+
+  // A pack that contains itself is never priced.
+  claim every offer in result { not nesting.contains_itself(catalog.products, offer.product) } by {
+    packs.a_loop_is_never_reduced(catalog.products, reductions, offer.product)
+  }
+
   // No offer is made up or altered, and no price of a reduced product is dropped.
   claim every offer in result {
     any price in catalog.prices { is_offer_for(offer, price, reductions) }
