@@ -61,26 +61,43 @@ It needn't be the price that the till would charge for that many in one sale. If
 
 ## What's proved, and what's tested
 Proved, for every input:
-- A barcode passes just when it has 8, 12, 13 or 14 digits and the right GS1 check digit. One that
-  passes never does with a digit changed.
-- Any pack that's reduced has its count times the base units of what it holds. A pack that contains
-  itself is never reduced, and only reduced products are priced.
-- Given a list of offers, every chosen day is checked, and the comparison finds just the quantities at
-  which bulk is dearer per unit, with no rounding, between prices that the till charges on that day.
-- If the same goods ring up for less in one sale of a smaller pack, the dearer price is found. For one
-  that's found, the same goods do cost less in separate sales of the looser price's minimum, where
-  those add up exactly. They needn't cost less in one sale.
-- The test of whether a weight is within the allowed range is exact, and can't overflow.
-- Once a line has been set aside as bad, the verdict is "incomplete".
+- **Lines.** Each line is listed as left out, or else the line reader accepted it, and any record that
+  it found there is kept unchanged, for the product whose code it names.
+- **Check digits.** A barcode passes just when it has 8, 12, 13 or 14 digits and the right GS1 check
+  digit. One that passes never does with a digit changed. A suggested check digit is the right one.
+- **Shared barcodes.** Two products' barcodes that differ only by zeros at the front are found
+  together, and no others are.
+- **Loops.** A pack is found to be on a loop just when it contains itself, and then it's never priced.
+- **Base units.** A pack that's reduced has its count times the base units of what it holds. Any other
+  is found with a true reason why it can't be.
+- **Prices.** Every price of a reduced product is compared as it was read, and no others are. The
+  overcharges that are found have just the quantities and the chosen days at which bulk is dearer per
+  unit, with no rounding, between prices that the till charges on the same day.
+- **Bills.** If the same goods ring up for less in one sale of a smaller pack, the dearer price is
+  found. For one that's found, the same goods do cost less in separate sales of the looser price's
+  minimum, where those add up exactly. They needn't cost less in one sale.
+- **Weights.** The test of whether a weight is within the allowed range is exact, and can't overflow.
+- **The verdict.** It's "incomplete" just when a line was left out or there are no products. Otherwise
+  it's "clean" just when there's no bad or shared barcode, no pack that can't be reduced, no dearer
+  bulk offer, and no count that the checker doubts.
+- **The exit code.** Once the options are accepted, it's 2 unless the file was read to its end and the
+  whole report on it was printed. Then it's the code of that report's verdict.
+
+The proofs start from the records that the line reader gives, and stop at what's found, before that's
+put into words. They're about runs that finish, and don't show that it can't crash or hang. They take
+the till to work as described above.
 
 Only tested:
-- Reading the file, and turning its price lines into offers.
-- That every sound pack is reduced, and every loop is reported. This is tried on every way to nest five
-  products.
-- Sorting offers by their base product, and joining the days of each finding. The price check as a
-  whole is compared with a plain model that tries each quantity on each day.
-- Finding shared barcodes, and listing implausible counts, including what a pack is weighed against.
-- The report's words, the options and the exit codes.
+- Reading a line's cells, amounts and dates, and passing over only comments and empty lines.
+- That no line is left out without a reason, and that no record is kept twice or made up.
+- Which counts are doubted, including what a pack is weighed against. That's compared with opening
+  each pack by hand.
+- The report's text. The lines, quantities and dates that it prints for dearer offers are read back
+  and compared with a plain model that tries each quantity on each day. Unit prices are tried on
+  generated amounts, and the rest on examples.
+- The options, the default first day, and which number each verdict exits with.
+
+Checked at run time: a unit price that's printed as dearer than another really is.
 
 A file of a million lines, with 300,000 products, takes about 1.5 seconds and 300 MB. The time for one
 single and its packs grows with the square of their number of prices: 10,000 take about a second.
