@@ -65,8 +65,8 @@ Proved, for every input:
   it found there is kept unchanged, for the product whose code it names.
 - **Check digits.** A barcode passes just when it has 8, 12, 13 or 14 digits and the right GS1 check
   digit. One that passes never does with a digit changed. A suggested check digit is the right one.
-- **Shared barcodes.** Two products' barcodes that differ only by zeros at the front are found
-  together, and no others are.
+- **Shared barcodes.** Two products' barcodes that are the same, apart from any zeros at the front,
+  are found together, and no others are.
 - **Loops.** A pack is found to be on a loop just when it contains itself, and then it's never priced.
 - **Base units.** A pack that's reduced has its count times the base units of what it holds. Any other
   is found with a true reason why it can't be.
