@@ -51,6 +51,12 @@ test "a pack is doubted for a lower price too, but only by the regular prices fo
   expect doubts_in([can, "pack;P;;;1;CAN", "price;CAN;1;3", "price;P;1;3"]) == [:only_one]
 }
 
+test "a case at the price of one can is doubted, even if its six-packs aren't sold" {
+  priced = "{can}\npack;SIX;;;6;CAN\npack;CASE;;;4;SIX\nprice;CAN;1;3,49"
+  expect doubts_in([priced, "price;CASE;1;3,49"]) == [:priced_as_one(24, 0, 349)]
+  expect doubts_in([priced, "price;CASE;1;3,50"]) == []
+}
+
 type Few = Int where 0 <= it <= 4
 
 // A product's code is its position. It's a single unless it holds `.0` of the product `.1`.
