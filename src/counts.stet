@@ -1,6 +1,7 @@
 // Finds pack counts that are hard to believe, by their size, the pack's weight or its price.
-import ./catalog { Catalog, Product }
+import ./catalog { Catalog, Price, Product }
 import ./money { Centavos }
+import ./nesting
 import ./packs { Reduction }
 import ./records { Positive }
 
@@ -21,8 +22,35 @@ pub type Doubt =
 // A pack that weighs `grams` is said to hold `count` of the product `inner`.
 pub data Weighing { grams: Positive, count: Positive, inner: Size, grams_each: Positive }
 
+// It's the only regular price that its product has for a quantity of one.
+spec fn is_price_of_one(prices: [Price], price: Price) -> Bool {
+  prices.has(price) and every other in prices {
+    (other.product == price.product and other.terms.minimum == 1 and other.terms.promotion is none)
+      == (other == price)
+  }
+}
+
+// The pack costs no more than one of something that's inside it, however deep.
+spec fn rings_up_as_one(catalog: Catalog, pack: Price, inner: Price) -> Bool {
+  is_price_of_one(catalog.prices, pack)
+    and is_price_of_one(catalog.prices, inner)
+    and nesting.contains(catalog.products, pack.product, inner.product)
+    and pack.terms.centavos <= inner.terms.centavos
+}
+
 // Returns each doubt with its pack. Packs with no reduction are reported for that instead.
 pub fn doubts(catalog: Catalog, reductions: [Reduction?], limits: Limits) -> List<(Size, Doubt)> {
+  proved require packs.are_right(catalog.products, reductions)
+
+  // A case that rings up as one bottle never goes unreported.
+  claim every pack in catalog.prices {
+    every inner in catalog.prices {
+      if rings_up_as_one(catalog, pack, inner) and reductions[pack.product] is not none {
+        any pair in result { pair.0 == pack.product }
+      }
+    }
+  }
+
   prices = regular_prices_for_one(catalog)
   var found = List<(Size, Doubt)>()
   for pack, product in catalog.products {

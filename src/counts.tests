@@ -75,6 +75,8 @@ fn Sample.lines(self, code: Int) -> Text {
   text
 }
 
+fn Sample.costs_at_least(self, reais: Int) -> Bool { @reais is some(own) and own >= reais }
+
 // Each product inside a pack, from the outermost, and how many of it there are. It's empty for a
 // single, and for a pack that doesn't come down to some number of singles.
 fn open_by_hand(samples: [Sample], pack: Int) -> List<(Size, Positive)> {
@@ -91,7 +93,7 @@ fn open_by_hand(samples: [Sample], pack: Int) -> List<(Size, Positive)> {
 
 fn doubt_by_hand(samples: [Sample], pack: Int) -> List<Doubt> {
   inside = open_by_hand(samples, pack)
-  (inner, count) = inside.first() else return []
+  (_, count) = inside.first() else return []
   var found = List<Doubt>()
   if count == 1 { found.push(:only_one) }
   if count > 3 { found.push(:above_limit(count)) }
@@ -106,9 +108,8 @@ fn doubt_by_hand(samples: [Sample], pack: Int) -> List<Doubt> {
 
   if count >= 2
       and samples[pack].reais is some(reais)
-      and samples[inner].reais is some(reais_each)
-      and reais <= reais_each {
-    found.push(:priced_as_one(count, inner, reais * 100))
+      and inside.first_where(((at, _)) => samples[at].costs_at_least(reais)) is some((at, total)) {
+    found.push(:priced_as_one(total, at, reais * 100))
   }
 
   found

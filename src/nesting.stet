@@ -18,6 +18,12 @@ pub spec fn unpacked(products: [Product], outer: Int, layers: Int) -> Int? {
 // A number with no upper limit, unlike an Int in an `any`.
 pub spec data Layers { count: Int }
 
+pub spec fn contains(products: [Product], pack: Int, inner: Int) -> Bool {
+  any layers: Layers {
+    layers.count >= 1 and unpacked(products, pack, layers.count) == inner
+  }
+}
+
 pub spec fn contains_itself(products: [Product], pack: Int) -> Bool {
   opaque
   any layers: Layers {

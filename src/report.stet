@@ -177,6 +177,7 @@ fn doubtful_counts(
   reductions: [Reduction?],
   limits: counts.Limits,
 ) -> List<Finding> {
+  proved require packs.are_right(catalog.products, reductions)
   claim result.size == counts.doubts(catalog, reductions, limits).size
 
   products = catalog.products
