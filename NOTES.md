@@ -10,7 +10,7 @@
   at 3,00, and at 4,00 from 6 up, it lists a case of 12 at 42,00, which beats twelve cans in one sale.
 - **When is a pack count implausible?** The spec gives no figures. The checker doubts a count below 2
   or above 1,000, a pack that's over 5% lighter or over 25% heavier than its contents, and a pack
-  whose regular price is no more than that of one of the things in it.
+  whose regular price for one is no more than that of one of the things in it, however deep.
 - **Are there mixed packs?** The checker takes each pack to hold one product. A kit of different
   products has no unit price, so it's listed as a single.
 

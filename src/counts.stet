@@ -54,20 +54,30 @@ pub fn doubts(catalog: Catalog, reductions: [Reduction?], limits: Limits) -> Lis
   prices = regular_prices_for_one(catalog)
   var found = List<(Size, Doubt)>()
   for pack, product in catalog.products {
-    :pack(count, inner) = product.contents else continue
+    invariant every outer in catalog.prices {
+      every inner in catalog.prices {
+        if outer.product < pack
+            and rings_up_as_one(catalog, outer, inner)
+            and reductions[outer.product] is not none {
+          any pair in found { pair.0 == outer.product }
+        }
+      }
+    }
+
+    :pack(count, _) = product.contents else continue
     if reductions[pack] is none { continue }
     if count == 1 { found.push((pack, :only_one)) }
     if count > limits.max_count { found.push((pack, :above_limit(count))) }
-    if weigh(catalog.products, product) is some(weighing)
+    if weigh(catalog.products, pack) is some(weighing)
         and not weighing.is_plausible(limits.packaging_percent) {
       found.push((pack, :wrong_weight(weighing)))
     }
 
     if count > 1
         and prices[pack] is some(centavos)
-        and prices[inner] is some(each)
-        and centavos <= each {
-      found.push((pack, :priced_as_one(count, inner, centavos)))
+        and find_inside(catalog.products, pack, at => prices[at] is some(each) and centavos <= each)
+          is some((total, inner)) {
+      found.push((pack, :priced_as_one(total, inner, centavos)))
     }
   }
 
@@ -76,8 +86,19 @@ pub fn doubts(catalog: Catalog, reductions: [Reduction?], limits: Limits) -> Lis
 
 // Promotions are left out, since two for the price of one is a fair offer.
 fn regular_prices_for_one(catalog: Catalog) -> List<Centavos?> {
+  claim result.size == catalog.products.size
+  claim every price in catalog.prices {
+    if is_price_of_one(catalog.prices, price) { result[price.product] == price.terms.centavos }
+  }
+
   var prices = List<Centavos?>.filled(catalog.products.size, none)
-  for price in catalog.prices {
+  for done, price in catalog.prices {
+    invariant every earlier in catalog.prices[..done] {
+      if is_price_of_one(catalog.prices, earlier) {
+        earlier.product < prices.size and prices[earlier.product] == earlier.terms.centavos
+      }
+    }
+
     if price.terms.minimum == 1 and price.terms.promotion is none {
       prices[price.product] = price.terms.centavos
     }
@@ -86,18 +107,37 @@ fn regular_prices_for_one(catalog: Catalog) -> List<Centavos?> {
   prices
 }
 
-// Opens the pack until it reaches a product that has a weight. The pack must have a reduction, so
-// that this ends and the count fits.
-fn weigh(products: [Product], pack: Product) -> Weighing? {
-  grams = try pack.item.grams
-  var contents = pack.contents, total = 1
-  while contents is :pack(count, inner) {
-    total *= count
-    if products[inner].item.grams is some(grams_each) {
-      return Weighing { grams, count: total, inner, grams_each }
+fn weigh(products: [Product], pack: Size) -> Weighing? {
+  grams = try products[pack].item.grams
+  (count, inner) = try find_inside(products, pack, at => products[at].item.grams is not none)
+  Weighing {
+    grams,
+    count,
+    inner,
+    grams_each: products[inner].item.grams else panic("it has a weight"),
+  }
+}
+
+// Opens the pack until it reaches a product that's wanted, and returns how many of which one. The
+// pack must have a reduction, so that this ends and the count fits.
+fn find_inside(products: [Product], pack: Size, is_wanted: fn(Size) -> Bool) -> (Positive, Size)? {
+  claim if result is none {
+    every inner in 0..products.size {
+      if nesting.contains(products, pack, inner) { not is_wanted(inner) }
+    }
+  }
+
+  var at = pack, total = 1
+  while products[at].contents is :pack(count, inner) {
+    invariant every other in 0..products.size {
+      if nesting.contains(products, pack, other) and is_wanted(other) {
+        nesting.contains(products, at, other)
+      }
     }
 
-    contents = products[inner].contents
+    total *= count
+    if is_wanted(inner) { return (total, inner) }
+    at = inner
   }
 
   none
