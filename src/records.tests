@@ -51,6 +51,11 @@ test "a comment can't hide a record behind a lone CR" {
   expect refusal("# prices\rprice;A;1;3") == "a CR isn't followed by an LF"
 }
 
+test "a quoted name can't hide a record behind a lone CR" {
+  expect refusal("single;A;\"Arroz\rprice;A;1;3\rprice;A;6;4\rsingle;B;Tubo 1/2\"")
+    == "a CR isn't followed by an LF"
+}
+
 type Piece = semicolon | quote | space | hash | return_key | word | record
 
 fn Piece.text(self) -> Str {
