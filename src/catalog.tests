@@ -30,6 +30,20 @@ test "a byte-order mark, CR LF and Latin-1 are read" {
     == [(1, "Pão"), (3, "Pão")]
 }
 
+test "no product is lost without a warning, however names are quoted and lines end" {
+  var file = "", product_count = 0
+  for code in 0..2 {
+    is_comment = each(false, true)
+    name = each("Sal", `"Sal"`, `"Sal`, `Sal"`)
+    ending = each("\n", "\r\n", "\r")
+    file.add("{if is_comment { "#" } else { "" }}single;{code};{name}{ending}")
+    if not is_comment { product_count += 1 }
+  }
+
+  catalog = parse(file)
+  expect catalog.products.size == product_count or not catalog.bad_lines.is_empty()
+}
+
 type Code = a | b | c
 
 type Line =
