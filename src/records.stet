@@ -34,8 +34,9 @@ table Kind | layout: Str {
 
 // Returns none for a comment or a line with nothing in it.
 pub fn parse(line: Str) -> Record? {
-  // A lone CR is refused even in a comment, which would otherwise swallow the records after it.
-  if line.trim().starts_with("#") and not line.has('\r') { return none }
+  // A lone CR may end a line, so a comment or a quoted name would swallow the records after it.
+  if line.has('\r') { fail Unreadable { reason: "a CR isn't followed by an LF" } }
+  if line.trim().starts_with("#") { return none }
   cells = split_cells(line)
   word = try cells.first()
   kind = Kind.from_name(word.lower_ascii())
