@@ -30,6 +30,12 @@ test "a byte-order mark, CR LF and Latin-1 are read" {
     == [(1, "Pão"), (3, "Pão")]
 }
 
+test "two exports can be joined, though each begins with a byte-order mark and a comment" {
+  catalog = parse("\u{feff}# Products\nsingle;A;Sal\n\u{feff}# Prices\nprice;A;1;3\n")
+  expect catalog.bad_lines == []
+  expect catalog.prices.map(price => price.line) == [4]
+}
+
 test "no product is lost without a warning, however names are quoted and lines end" {
   var file = "", product_count = 0
   for code in 0..2 {
