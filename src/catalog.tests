@@ -100,3 +100,14 @@ test "a line is left out only for a reason, and is otherwise used once" (lines: 
   expect kept.sorted() == used
   expect catalog.bad_lines.map(bad => bad.line) == left_out
 }
+
+test "a file reads the same wherever it was joined from exports" (rows: List<(Line, Bool)>) {
+  var plain = "", joined = ""
+  for (line, begins_export) in rows {
+    if begins_export { joined.add("\u{feff}") }
+    joined.add("{line.text()}\n")
+    plain.add("{line.text()}\n")
+  }
+
+  expect parse(joined) == parse(plain)
+}
