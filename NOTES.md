@@ -27,6 +27,7 @@
 ## Other rules
 - Codes are matched exactly, so `a1` and `A1` are two products. Spaces around a cell are dropped.
 - Lines end in LF or CR LF. One with a CR in the middle is a bad line, even if that's between quotes.
+- A byte-order mark is dropped at the start of any line, so exports can be joined.
 - A second listing of a code, or a second regular price for the same product and minimum, is a bad
   line, and the first one stands. So is a barcode or a price for a code that isn't listed.
 - A weight of 0 means that it isn't known. A pack is weighed against the outermost thing in it that has

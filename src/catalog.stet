@@ -70,9 +70,7 @@ pub spec fn has_code(products: [Product], index: Int, code: Str) -> Bool {
   0 <= index < products.size and products[index].code == code
 }
 
-pub spec fn lines_of(file: [u8]) -> List<List<u8>> {
-  (file.strip_prefix("\u{feff}") else file).parts('\n')
-}
+pub spec fn lines_of(file: [u8]) -> List<List<u8>> { file.parts('\n') }
 
 // A bad line is set aside, so that one slip doesn't hide what's wrong with the rest of the store.
 pub fn parse(file: [u8]) -> Catalog {
@@ -95,7 +93,7 @@ fn read_lines(file: [u8]) -> (List<Entry>, List<BadLine>) {
   claim every at, bytes in lines_of(file) { is_read(result.0, result.1, at + 1, bytes) }
 
   var entries = List<Entry>(), bad_lines = List<BadLine>(), line = 0
-  for bytes in (file.strip_prefix("\u{feff}") else file).split('\n') {
+  for bytes in file.split('\n') {
     invariant 0 <= line <= lines_of(file).size and _rest.remaining() == lines_of(file)[line..]
     invariant are_in_order(entries) and every entry in entries { entry.line <= line }
 
@@ -121,7 +119,10 @@ spec fn is_read(entries: [Entry], bad_lines: [BadLine], line: Int, bytes: [u8]) 
       })
 }
 
-pub fn read_line(bytes: [u8]) -> Record? { records.parse(decode(bytes).trim()) }
+// Any line may begin with a byte-order mark, since a file may be several exports joined together.
+pub fn read_line(bytes: [u8]) -> Record? {
+  records.parse(decode(bytes.strip_prefix("\u{feff}") else bytes).trim())
+}
 
 // Many Brazilian store systems still export Latin-1.
 fn decode(bytes: [u8]) -> Text {
