@@ -36,6 +36,14 @@ fn main() -> u8 {
       and any io.Reader.read_all returned bytes { parsed == catalog.parse(bytes) }
   }
 
+  // A file that was read is always reported on, and only a failure to print overrides the verdict.
+  claim after io.Reader.read_all(_, _) returned _ { io.with_stdout called }
+  claim not (io.with_stdout returned _)
+    or any report.check(_, _, _) returned checked { result == checked.verdict.exit_code }
+
+  // It never stops short of a whole report without saying why.
+  claim io.with_stdout returned _ or cli.report called or io.report called
+
   options = cli.read<Options>("packcheck") catch e { return cli.report(e) }
   first = (options.from?.day_number() else tomorrow()) catch e {
     return io.report(2, "packcheck: can't tell tomorrow's date without --from: {e}")
