@@ -111,3 +111,8 @@ test "a file reads the same wherever it was joined from exports" (rows: List<(Li
 
   expect parse(joined) == parse(plain)
 }
+
+test "a price is a repeat only at the same minimum" (a: records.Positive, b: records.Positive) {
+  catalog = parse("single;A;Sal\nprice;A;{a};3\nprice;A;{b};2")
+  expect catalog.bad_lines.map(bad => bad.line) == if a == b { [3] } else { List<Int>() }
+}

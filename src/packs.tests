@@ -61,3 +61,18 @@ test "every way to nest five products agrees with opening them by hand" {
     }
   }
 }
+
+test "each loop is listed once, however many there are" (sizes: List<u8>) {
+  var lines = List<Text>(), expected = List<List<Size>>()
+  for drawn in sizes {
+    first = lines.size
+    size = Int(drawn) % 4 + 1
+    for at in 0..size {
+      lines.push("pack;{first + at};;;2;{first + (at + 1) % size}")
+    }
+
+    expected.push(List.filled_by(size, at => Size(first + at)))
+  }
+
+  expect nesting.loops(catalog.parse(lines.join("\n")).products) == expected
+}
