@@ -11,6 +11,20 @@
 - **When is a pack count implausible?** The spec gives no figures. The checker doubts a count below 2
   or above 1,000, a pack that's over 5% lighter or over 25% heavier than its contents, and a pack
   whose regular price for one is no more than that of one of the things in it, however deep.
+- **Should a quantity price or a promotion that low be doubted too?** The checker says no, since two
+  for the price of one is a fair offer. So with cans at 3,49, a six-pack at 3,10 from 5 up gets a clean
+  report, though that's likely a can's price typed for the pack. Doubting it needs a deepest discount.
+- **Is 25% too much to allow for packaging?** It lets a case of 24 that was entered as 20 pass, if the
+  weights are net. `--packaging 10` catches that, and would doubt goods in heavy crates.
+- **Should a product with no price be reported?** The checker says no, since a layer may not be sold.
+  So an export that lost its prices, or was cut short, can get a clean report. Reporting a barcode that
+  has no price would catch some of those, and a closing line with a count of records would catch a cut.
+- **Does the store sell imports with short UPC-E barcodes?** The checker reads any 8 digits as an
+  EAN-8, so it calls the sound UPC-E 04963406 bad, and suggests a digit that would spoil it. Its
+  12-digit form, 049000006346, passes. Accepting both kinds would let some typos through, against rule 5.
+- **Is the price per unit all that matters?** The checker lists a six-pack at 18,00 against a
+  four-pack at 11,96, though four-packs can't make six. It never compares a price with a larger pack,
+  or with another of the same size, so 24 cans at 3,40 pass beside six-packs that come to 3,20 a can.
 - **Are there mixed packs?** The checker takes each pack to hold one product. A kit of different
   products has no unit price, so it's listed as a single.
 
@@ -20,7 +34,8 @@
 2. Two prices are compared only on days when the till would charge both.
 3. A pack that contains itself, directly or through others, is reported and never priced.
 4. A pack's base units are its count times the base units of what it holds.
-5. A barcode with one mistyped digit never passes, and a correct barcode is never called bad.
+5. A barcode with one mistyped digit never passes, and a correct EAN-8, UPC-A, EAN-13 or GTIN-14 is
+   never called bad.
 6. A barcode that rings up two products is reported, however many zeros it's padded with.
 7. A file that couldn't be read in full never gets a clean report.
 
@@ -28,6 +43,10 @@
 - Codes are matched exactly, so `a1` and `A1` are two products. Spaces around a cell are dropped.
 - Lines end in LF or CR LF. One with a CR in the middle is a bad line, even if that's between quotes.
 - A byte-order mark is dropped at the start of any line, so exports can be joined.
+- Each line is read as UTF-8 if it can be, and otherwise as Latin-1, so a file may mix the two. A rare
+  Latin-1 line is valid as both, and is garbled: `NESCAFÉ®` is shown as `NESCAFɮ`.
+- Empty cells at the end of a line are dropped, so `single;A;;` and `barcode;A;` are bad lines. So is a
+  comment that a spreadsheet has put in quotes.
 - A second listing of a code, or a second regular price for the same product and minimum, is a bad
   line, and the first one stands. So is a barcode or a price for a code that isn't listed.
 - A weight of 0 means that it isn't known. A pack is weighed against the outermost thing in it that has
@@ -37,7 +56,7 @@
   still used for prices.
 - A pack is compared with smaller packs whose size doesn't divide its own, but not with another
   product of the same size.
-- A price of 0 is accepted, and is compared like any other. A product with no price isn't reported.
+- A price of 0 is accepted, and is compared like any other.
 - A store's own short codes, and words such as SEM GTIN, are bad barcodes. Leave those lines out.
 - A dearer price counts as one problem, however many prices undercut it.
 - Unit prices are shown cut off and not rounded, and end in `...` if they have more digits.

@@ -64,7 +64,8 @@ Proved, for every input:
 - **Lines.** Each line is listed as left out, or else the line reader accepted it, and any record that
   it found there is kept unchanged, for the product whose code it names.
 - **Check digits.** A barcode passes just when it has 8, 12, 13 or 14 digits and the right GS1 check
-  digit. One that passes never does with a digit changed. A suggested check digit is the right one.
+  digit. One that passes never does with a digit changed. A suggested check digit is the one that makes
+  it pass. Eight digits are read as an EAN-8, so write a short UPC-E in its 12-digit form.
 - **Shared barcodes.** Two products' barcodes that are the same, apart from any zeros at the front,
   are found together, and no others are.
 - **Loops.** A pack is found to be on a loop just when it contains itself, and then it's never priced.
@@ -76,12 +77,15 @@ Proved, for every input:
 - **Bills.** If the same goods ring up for less in one sale of a smaller pack, the dearer price is
   found. For one that's found, the same goods do cost less in separate sales of the looser price's
   minimum, where those add up exactly. They needn't cost less in one sale.
+- **Cases priced as one.** A reduced pack is doubted if its regular price for one is no more than that
+  of anything inside it, however deep. Its quantity prices and promotions aren't looked at for this.
 - **Weights.** The test of whether a weight is within the allowed range is exact, and can't overflow.
 - **The verdict.** It's "incomplete" just when a line was left out or there are no products. Otherwise
   it's "clean" just when there's no bad or shared barcode, no pack that can't be reduced, no dearer
   bulk offer, and no count that the checker doubts.
 - **The exit code.** Once the options are accepted, it's 2 unless the file was read to its end and the
-  whole report on it was printed. Then it's the code of that report's verdict.
+  whole report on it was printed. Then it's the code of that report's verdict. A closed output pipe, as
+  with `| head`, ends the run early with 141.
 
 The proofs start from the records that the line reader gives, and stop at what's found, before that's
 put into words. They're about runs that finish, and don't show that it can't crash or hang. They take
@@ -89,8 +93,9 @@ the till to work as described above.
 
 Only tested:
 - Reading a line's cells, amounts and dates, and passing over only comments and empty lines.
-- That no line is left out without a reason, and that no record is kept twice or made up.
-- Which counts are doubted, including what a pack is weighed against. That's compared with opening
+- That no line is left out without a reason, that no record is kept twice or made up, and that a
+  product keeps just one regular price for each minimum.
+- Which other counts are doubted, including what a pack is weighed against. That's compared with opening
   each pack by hand.
 - The report's text. The lines, quantities and dates that it prints for dearer offers are read back
   and compared with a plain model that tries each quantity on each day. Unit prices are tried on
@@ -99,5 +104,7 @@ Only tested:
 
 Checked at run time: a unit price that's printed as dearer than another really is.
 
-A file of a million lines, with 300,000 products, takes about 1.5 seconds and 300 MB. The time for one
-single and its packs grows with the square of their number of prices: 10,000 take about a second.
+A file of a million lines, with 300,000 products, takes about 1.5 seconds and 300 MB. For one single
+and its packs, the time grows with the square of the number of prices that apply at once, times the
+number of days on which they change. So 10,000 one-day promotions take under a second, but 2,000 on a
+product that also has 2,000 quantity prices take about 40 seconds.
