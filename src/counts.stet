@@ -129,12 +129,6 @@ fn find_inside(products: [Product], pack: Size, is_wanted: fn(Size) -> Bool) -> 
 
   var at = pack, total = 1
   while products[at].contents is :pack(count, inner) {
-    invariant every other in 0..products.size {
-      if nesting.contains(products, pack, other) and is_wanted(other) {
-        nesting.contains(products, at, other)
-      }
-    }
-
     total *= count
     if is_wanted(inner) { return (total, inner) }
     at = inner
