@@ -86,3 +86,103 @@ test "the check starts on the store's tomorrow, even late in the evening" with s
     expect run_command("TZ=Nowhere/Land rice.txt").exit_code == 2
   })
 }
+
+fn expect_problems(options: Str, input: Str, stdout: Str) {
+  with_tool(() => {
+    expect run_command("- {options}", input) == CommandResult { exit_code: 1, stdout }
+  })
+}
+
+test "a six-pack's quantity price is doubted if it's below one can's" with scenarios {
+  input = """
+    single;LATA;Lata
+    pack;FARDO;Fardo;;6;LATA
+    price;LATA;1;3,49
+    price;FARDO;1;19,80
+    price;FARDO;5;3,10
+    """
+  stdout = """
+    Implausible pack counts (1)
+      line 2: FARDO (Fardo) holds 6 x LATA, but at R$ 3,10 (line 5) costs no more than one
+
+    Checked 2 products, at the prices in force from 2027-01-08 on: 1 problem.
+
+    """
+  expect_problems("--from 2027-01-08", input, stdout)
+}
+
+test "a promotion at one can's price is doubted if one of its days is checked" with scenarios {
+  input = """
+    single;LATA;Lata
+    pack;FARDO;Fardo;;6;LATA
+    price;LATA;1;3,49
+    price;FARDO;1;19,80
+    promo;FARDO;1;2,99;2027-01-01;2027-01-07
+    promo;FARDO;1;3,49;2027-01-31;2027-02-05
+    promo;FARDO;1;3,50;2027-01-20;2027-01-21
+    promo;FARDO;1;2,99;2027-02-01;2027-02-02
+    promo;FARDO;1;2,99;2027-01-02;2027-01-08
+    """
+  stdout = """
+    Implausible pack counts (2)
+      line 2: FARDO (Fardo) holds 6 x LATA, but at R$ 3,49 (line 6) costs no more than one
+      line 2: FARDO (Fardo) holds 6 x LATA, but at R$ 2,99 (line 9) costs no more than one
+
+    Checked 2 products, at the prices in force from 2027-01-08 to 2027-01-31: 2 problems.
+
+    """
+  expect_problems("--from 2027-01-08 --until 2027-01-31", input, stdout)
+}
+
+test "two for the price of one is a fair offer, and three isn't" with scenarios {
+  input = """
+    single;LATA;Lata
+    pack;DUPLA;Dupla;;2;LATA
+    pack;TRIO;Trio;;3;LATA
+    price;LATA;1;3,49
+    price;DUPLA;1;6,90
+    price;TRIO;1;10,20
+    promo;DUPLA;1;3,49;2027-01-10;2027-01-12
+    promo;TRIO;1;3,49;2027-01-10;2027-01-12
+    """
+  stdout = """
+    Implausible pack counts (1)
+      line 3: TRIO (Trio) holds 3 x LATA, but at R$ 3,49 (line 8) costs no more than one
+
+    Checked 3 products, at the prices in force from 2027-01-08 on: 1 problem.
+
+    """
+  expect_problems("--from 2027-01-08", input, stdout)
+}
+
+test "a doubted offer names the outermost thing that fits, and is still compared" with scenarios {
+  input = """
+    single;LATA;Lata;370
+    pack;FARDO;Fardo;2240;6;LATA
+    pack;MEIA;Meia caixa;4500;2;FARDO
+    pack;CAIXA;Caixa;20000;4;FARDO
+    price;LATA;1;3,49
+    price;FARDO;1;19,80
+    price;MEIA;1;39,00
+    price;CAIXA;1;19,80
+    price;CAIXA;10;3,00
+    price;MEIA;2;19,80
+    price;MEIA;10;3,00
+    """
+  stdout = """
+    Implausible pack counts (4)
+      line 3: MEIA (Meia caixa) holds 12 x LATA, but at R$ 3,00 (line 11) costs no more than one
+      line 4: CAIXA (Caixa) weighs 20000 g, but 4 x FARDO weigh 8960 g
+      line 4: CAIXA (Caixa) holds 4 x FARDO, but at R$ 19,80 costs no more than one
+      line 4: CAIXA (Caixa) holds 4 x FARDO, but at R$ 3,00 (line 9) costs no more than one
+
+    Bulk offers dearer than loose items (1)
+      line 8: CAIXA (Caixa) at R$ 19,80 for 24 units
+        buying 5 to 9 costs R$ 0,82... a unit, against R$ 0,25 in 10 x MEIA (line 11)
+          from 2027-01-08 on
+
+    Checked 4 products, at the prices in force from 2027-01-08 on: 5 problems.
+
+    """
+  expect_problems("--from 2027-01-08", input, stdout)
+}
