@@ -1,5 +1,6 @@
 // Finds pack counts that are hard to believe, by their size, the pack's weight or its price.
 import ./catalog { Catalog, Price, Product }
+import ./days { Period }
 import ./money { Centavos }
 import ./nesting
 import ./packs { Reduction }
@@ -36,6 +37,31 @@ spec fn rings_up_as_one(catalog: Catalog, pack: Price, inner: Price) -> Bool {
     and is_price_of_one(catalog.prices, inner)
     and nesting.contains(catalog.products, pack.product, inner.product)
     and pack.terms.centavos <= inner.terms.centavos
+}
+
+// It's a regular price for one, a quantity price, or a promotion with a day in the window.
+spec fn is_checked(prices: [Price], price: Price, window: Period) -> Bool {
+  match price.terms.promotion {
+    none => price.terms.minimum > 1 or is_price_of_one(prices, price)
+    some(period) => any day in window.first..=window.last { period.has(day) }
+  }
+}
+
+// At this price, three or more of something cost no more than the regular price for one of it.
+pub spec fn sells_three_as_one(
+  catalog: Catalog,
+  reductions: [Reduction?],
+  window: Period,
+  pack: Price,
+) -> Bool {
+  is_checked(catalog.prices, pack, window) and any inner in catalog.prices {
+    is_price_of_one(catalog.prices, inner)
+      and nesting.contains(catalog.products, pack.product, inner.product)
+      and reductions.get(pack.product) is some(some(whole))
+      and reductions.get(inner.product) is some(some(part))
+      and whole.units >= 3 * part.units
+      and pack.terms.centavos <= inner.terms.centavos
+  }
 }
 
 // Returns each doubt with its pack. Packs with no reduction are reported for that instead.

@@ -55,6 +55,13 @@ pub fn check(catalog: Catalog, limits: counts.Limits, window: Period) -> Report 
         and schedule.are_fair(till.offers(catalog, reduced), window))
   }
 
+  // A pack of three or more that rings up as one never gets a clean report, at any kind of price.
+  claim every price in catalog.prices {
+    if counts.sells_three_as_one(catalog, packs.reduce(catalog.products), window, price) {
+      result.verdict != :clean
+    }
+  }
+
   reductions = packs.reduce(catalog.products)
   sections = [
     Section { title: "Lines that were left out", findings: bad_lines(catalog) },
