@@ -11,9 +11,6 @@
 - **When is a pack count implausible?** The spec gives no figures. The checker doubts a count below 2
   or above 1,000, a pack that's over 5% lighter or over 25% heavier than its contents, and a pack
   whose regular price for one is no more than that of one of the things in it, however deep.
-- **Should a quantity price or a promotion that low be doubted too?** The checker says no, since two
-  for the price of one is a fair offer. So with cans at 3,49, a six-pack at 3,10 from 5 up gets a clean
-  report, though that's likely a can's price typed for the pack. Doubting it needs a deepest discount.
 - **Is 25% too much to allow for packaging?** It lets a case of 24 that was entered as 20 pass, if the
   weights are net. `--packaging 10` catches that, and would doubt goods in heavy crates.
 - **Should a product with no price be reported?** The checker says no, since a layer may not be sold.
@@ -31,13 +28,17 @@
 ## Rules that must always hold
 1. A bulk offer is listed when it costs more per unit than a looser way to buy the same goods, and
    only then. The smallest fraction of a centavo counts, and a tie doesn't.
-2. Two prices are compared only on days when the till would charge both.
+2. For bulk offers, two prices are compared only on days when the till would charge both. Whether a
+   pack's price is believable is another question, and there it doesn't matter whether a promotion
+   displaces either price.
 3. A pack that contains itself, directly or through others, is reported and never priced.
 4. A pack's base units are its count times the base units of what it holds.
 5. A barcode with one mistyped digit never passes, and a correct EAN-8, UPC-A, EAN-13 or GTIN-14 is
    never called bad.
 6. A barcode that rings up two products is reported, however many zeros it's padded with.
 7. A file that couldn't be read in full never gets a clean report.
+8. A pack of three or more at no more than the regular price of one never gets a clean report, whether
+   that's its regular price, a quantity price, or a promotion on a day that's checked.
 
 ## Other rules
 - Codes are matched exactly, so `a1` and `A1` are two products. Spaces around a cell are dropped.
@@ -54,6 +55,10 @@
 - A pack is reported and not priced if its count is 0, if it holds an unlisted product or a pack that
   can't be priced, or if its base units don't fit in 63 bits. A count that's merely implausible is
   still used for prices.
+- A doubt about a pack's price names the outermost thing inside that fits the rule. Each doubted
+  quantity price or promotion is one problem, and they follow the pack's other doubts, in the order of
+  their lines. A doubted price is still compared as a bulk offer. A pack that can't be priced gets no
+  doubts.
 - A pack is compared with smaller packs whose size doesn't divide its own, but not with another
   product of the same size.
 - A price of 0 is accepted, and is compared like any other.

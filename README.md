@@ -59,6 +59,11 @@ It needn't be the price that the till would charge for that many in one sale. If
 4,00 from 6 up, a case of 12 at 42,00 is listed against the 3,00, though twelve cans at once cost
 48,00. The 4,00 is listed too.
 
+A pack's price is also listed, under "Implausible pack counts", if it's no more than the regular price
+for one of something inside it, however deep. For a quantity price or a promotion, the pack has to hold
+three or more of that thing, since two for the price of one is a fair offer. A promotion counts if one
+of its days is checked.
+
 ## What's proved, and what's tested
 Proved, for every input:
 - **Lines.** Each line is listed as left out, or else the line reader accepted it, and any record that
@@ -78,7 +83,9 @@ Proved, for every input:
   found. For one that's found, the same goods do cost less in separate sales of the looser price's
   minimum, where those add up exactly. They needn't cost less in one sale.
 - **Cases priced as one.** A reduced pack is doubted if its regular price for one is no more than that
-  of anything inside it, however deep. Its quantity prices and promotions aren't looked at for this.
+  of anything inside it, however deep. So is one whose quantity price, or promotion on a day that's
+  checked, is no more than the regular price for one of something that it holds three or more of. The
+  report is then never clean.
 - **Weights.** The test of whether a weight is within the allowed range is exact, and can't overflow.
 - **The verdict.** It's "incomplete" just when a line was left out or there are no products. Otherwise
   it's "clean" just when there's no bad or shared barcode, no pack that can't be reduced, no dearer
@@ -95,8 +102,8 @@ Only tested:
 - Reading a line's cells, amounts and dates, and passing over only comments and empty lines.
 - That no line is left out without a reason, that no record is kept twice or made up, and that a
   product keeps just one regular price for each minimum.
-- Which other counts are doubted, including what a pack is weighed against. That's compared with opening
-  each pack by hand.
+- Which other counts are doubted, that a fair price isn't, what each doubt names, and their order.
+  That's compared with opening each pack by hand.
 - The report's text. The lines, quantities and dates that it prints for dearer offers are read back
   and compared with a plain model that tries each quantity on each day. Unit prices are tried on
   generated amounts, and the rest on examples.

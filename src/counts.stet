@@ -4,7 +4,7 @@ import ./days { Period }
 import ./money { Centavos }
 import ./nesting
 import ./packs { Reduction }
-import ./records { Positive }
+import ./records { Positive, Terms }
 
 pub const default_max_count = 1000
 pub const default_packaging_percent = 25
@@ -19,6 +19,7 @@ pub type Doubt =
   | above_limit(count: Int)
   | wrong_weight(Weighing)
   | priced_as_one(count: Int, inner: Size, centavos: Centavos)
+  | offered_as_one(count: Int, inner: Size, offer: Price)  // A quantity price or a promotion.
 
 // A pack that weighs `grams` is said to hold `count` of the product `inner`.
 pub data Weighing { grams: Positive, count: Positive, inner: Size, grams_each: Positive }
@@ -65,7 +66,12 @@ pub spec fn sells_three_as_one(
 }
 
 // Returns each doubt with its pack. Packs with no reduction are reported for that instead.
-pub fn doubts(catalog: Catalog, reductions: [Reduction?], limits: Limits) -> List<(Size, Doubt)> {
+pub fn doubts(
+  catalog: Catalog,
+  reductions: [Reduction?],
+  limits: Limits,
+  window: Period,
+) -> List<(Size, Doubt)> {
   proved require packs.are_right(catalog.products, reductions)
 
   // A case that rings up as one bottle never goes unreported.
@@ -74,6 +80,13 @@ pub fn doubts(catalog: Catalog, reductions: [Reduction?], limits: Limits) -> Lis
       if rings_up_as_one(catalog, pack, inner) and reductions[pack.product] is not none {
         any pair in result { pair.0 == pack.product }
       }
+    }
+  }
+
+  // Nor does a pack of three or more that does so in quantity, or on promotion.
+  claim every price in catalog.prices {
+    if sells_three_as_one(catalog, reductions, window, price) {
+      any pair in result { pair.0 == price.product }
     }
   }
 
@@ -107,10 +120,43 @@ pub fn doubts(catalog: Catalog, reductions: [Reduction?], limits: Limits) -> Lis
     }
   }
 
+  for price in catalog.prices {
+    if is_offer_within(price.terms, window)
+        and doubt_offer(catalog.products, reductions, prices, price) is some(doubt) {
+      found.push((price.product, doubt))
+    }
+  }
+
+  // The sort is stable, so a pack's offers follow its other doubts, in the order of their lines.
+  found.sort_by(pair => pair.0)
   found
 }
 
-// Promotions are left out, since two for the price of one is a fair offer.
+// Whether it's a quantity price, or a promotion with a day in the window. A price can be hard to
+// believe even while a promotion displaces it, so the till isn't asked what it would charge.
+fn is_offer_within(terms: Terms, window: Period) -> Bool {
+  period = terms.promotion else return terms.minimum > 1
+  period.first <= window.last and window.first <= period.last
+}
+
+// Two for the price of one is a fair offer, so it takes three or more to raise a doubt.
+fn doubt_offer(
+  products: [Product],
+  reductions: [Reduction?],
+  prices_for_one: [Centavos?],
+  offer: Price,
+) -> Doubt? {
+  whole = try reductions[offer.product]
+  (count, inner) = try find_inside(products, offer.product, at => {
+    part = reductions[at] else panic("what a reduced pack holds is reduced")
+    whole.units / part.units >= 3
+      and prices_for_one[at] is some(each)
+      and offer.terms.centavos <= each
+  })
+
+  :offered_as_one(count, inner, offer)
+}
+
 fn regular_prices_for_one(catalog: Catalog) -> List<Centavos?> {
   claim result.size == catalog.products.size
   claim every price in catalog.prices {

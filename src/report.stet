@@ -51,7 +51,7 @@ pub fn check(catalog: Catalog, limits: counts.Limits, window: Period) -> Report 
         and shares_no_barcode(catalog)
         and has_no_loop(catalog.products)
         and (every reduction in reduced { reduction is not none })
-        and counts.doubts(catalog, reduced, limits).size == 0
+        and counts.doubts(catalog, reduced, limits, window).size == 0
         and schedule.are_fair(till.offers(catalog, reduced), window))
   }
 
@@ -74,7 +74,7 @@ pub fn check(catalog: Catalog, limits: counts.Limits, window: Period) -> Report 
     },
     Section {
       title: "Implausible pack counts",
-      findings: doubtful_counts(catalog, reductions, limits),
+      findings: doubtful_counts(catalog, reductions, limits, window),
     },
     Section {
       title: "Bulk offers dearer than loose items",
@@ -183,12 +183,13 @@ fn doubtful_counts(
   catalog: Catalog,
   reductions: [Reduction?],
   limits: counts.Limits,
+  window: Period,
 ) -> List<Finding> {
   proved require packs.are_right(catalog.products, reductions)
-  claim result.size == counts.doubts(catalog, reductions, limits).size
+  claim result.size == counts.doubts(catalog, reductions, limits, window).size
 
   products = catalog.products
-  counts.doubts(catalog, reductions, limits).map(((pack, doubt)) => {
+  counts.doubts(catalog, reductions, limits, window).map(((pack, doubt)) => {
     reason: Text = match doubt {
       :only_one => "has a count of 1"
       :above_limit(count) => "has a count of {count}, which is over {limits.max_count}"
@@ -196,11 +197,20 @@ fn doubtful_counts(
         contents = "{weighing.count} x {products[weighing.inner].code}"
         "weighs {weighing.grams} g, but {contents} weigh {weighing.contents_grams()} g"
       }
-      :priced_as_one(count, inner, centavos) => "holds {count} x {products[inner].code}, but at {money.format(centavos)} costs no more than one"
+      :priced_as_one(count, inner, centavos) =>
+        costs_as_one(count, products[inner], money.format(centavos))
+      :offered_as_one(count, inner, offer) => {
+        price = "{money.format(offer.terms.centavos)} (line {offer.line})"
+        costs_as_one(count, products[inner], price)
+      }
     }
 
     about(products[pack], reason)
   })
+}
+
+fn costs_as_one(count: Int, inner: Product, price: Str) -> Text {
+  "holds {count} x {inner.code}, but at {price} costs no more than one"
 }
 
 // Gives one finding for each price that needs a look, with everything that undercuts it.
