@@ -1,6 +1,7 @@
 // A whole product file, with each product's code replaced by its index in `products`.
 part proofs/catalog
 
+import ./money { Centavos }
 import ./records { Count, Item, Record, Terms }
 
 pub type Contents =
@@ -68,6 +69,36 @@ pub spec fn is_pack_of(products: [Product], contents: Contents, count: Int, code
 
 pub spec fn has_code(products: [Product], index: Int, code: Str) -> Bool {
   0 <= index < products.size and products[index].code == code
+}
+
+// It's the only regular price that its product has for a quantity of one.
+pub spec fn is_price_of_one(prices: [Price], price: Price) -> Bool {
+  prices.has(price) and every other in prices {
+    (other.product == price.product and other.terms.minimum == 1 and other.terms.promotion is none)
+      == (other == price)
+  }
+}
+
+pub fn Catalog.regular_prices_for_one(self) -> List<Centavos?> {
+  claim result.size == @products.size
+  claim every price in @prices {
+    if is_price_of_one(@prices, price) { result[price.product] == price.terms.centavos }
+  }
+
+  var prices = List<Centavos?>.filled(@products.size, none)
+  for done, price in @prices {
+    invariant every earlier in @prices[..done] {
+      if is_price_of_one(@prices, earlier) {
+        earlier.product < prices.size and prices[earlier.product] == earlier.terms.centavos
+      }
+    }
+
+    if price.terms.minimum == 1 and price.terms.promotion is none {
+      prices[price.product] = price.terms.centavos
+    }
+  }
+
+  prices
 }
 
 pub spec fn lines_of(file: [u8]) -> List<List<u8>> { file.parts('\n') }

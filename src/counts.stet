@@ -1,5 +1,5 @@
 // Finds pack counts that are hard to believe, by their size, the pack's weight or its price.
-import ./catalog { Catalog, Price, Product }
+import ./catalog { Catalog, Price, Product, is_price_of_one }
 import ./days { Period }
 import ./money { Centavos }
 import ./nesting
@@ -23,14 +23,6 @@ pub type Doubt =
 
 // A pack that weighs `grams` is said to hold `count` of the product `inner`.
 pub data Weighing { grams: Positive, count: Positive, inner: Size, grams_each: Positive }
-
-// It's the only regular price that its product has for a quantity of one.
-spec fn is_price_of_one(prices: [Price], price: Price) -> Bool {
-  prices.has(price) and every other in prices {
-    (other.product == price.product and other.terms.minimum == 1 and other.terms.promotion is none)
-      == (other == price)
-  }
-}
 
 // The pack costs no more than one of something that's inside it, however deep.
 spec fn rings_up_as_one(catalog: Catalog, pack: Price, inner: Price) -> Bool {
@@ -90,7 +82,7 @@ pub fn doubts(
     }
   }
 
-  prices = regular_prices_for_one(catalog)
+  prices = catalog.regular_prices_for_one()
   var found = List<(Size, Doubt)>()
   for pack, product in catalog.products {
     invariant every outer in catalog.prices {
@@ -155,28 +147,6 @@ fn doubt_offer(
   })
 
   :offered_as_one(count, inner, offer)
-}
-
-fn regular_prices_for_one(catalog: Catalog) -> List<Centavos?> {
-  claim result.size == catalog.products.size
-  claim every price in catalog.prices {
-    if is_price_of_one(catalog.prices, price) { result[price.product] == price.terms.centavos }
-  }
-
-  var prices = List<Centavos?>.filled(catalog.products.size, none)
-  for done, price in catalog.prices {
-    invariant every earlier in catalog.prices[..done] {
-      if is_price_of_one(catalog.prices, earlier) {
-        earlier.product < prices.size and prices[earlier.product] == earlier.terms.centavos
-      }
-    }
-
-    if price.terms.minimum == 1 and price.terms.promotion is none {
-      prices[price.product] = price.terms.centavos
-    }
-  }
-
-  prices
 }
 
 fn weigh(products: [Product], pack: Size) -> Weighing? {
