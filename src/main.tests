@@ -186,3 +186,59 @@ test "a doubted offer names the outermost thing that fits, and is still compared
     """
   expect_problems("--from 2027-01-08", input, stdout)
 }
+
+test "an export that lost its prices lists each product that has a barcode" with scenarios {
+  input = """
+    single;LATA;Lata
+    pack;FARDO;Fardo;;6;LATA
+    pack;CAIXA;Caixa;;4;FARDO
+    barcode;CAIXA;17890000000014
+    barcode;LATA;7890000000017
+    barcode;LATA;7890000000024
+    """
+  stdout = """
+    Products that scan with no price (2)
+      line 1: LATA (Lata) has a barcode, but no regular price for one
+      line 3: CAIXA (Caixa) has a barcode, but no regular price for one
+
+    Checked 3 products, at the prices in force from 2027-01-08 on: 2 problems.
+
+    """
+  expect_problems("--from 2027-01-08", input, stdout)
+}
+
+test "only a regular price for one, even of 0, lets a product ring up" with scenarios {
+  input = """
+    single;A;Arroz
+    single;B;Feijao
+    single;C;Brinde
+    pack;D;Fardo;;6;D
+    barcode;A;7890000000017
+    barcode;B;7890000000025
+    barcode;C;7890000000031
+    barcode;D;7890000000017
+    promo;A;1;24,90;2027-01-01;2027-12-31
+    price;B;3;7,50
+    price;C;1;0
+    """
+  stdout = """
+    Bad barcodes (1)
+      line 6: 7890000000025 on B (Feijao) should have the check digit 4
+
+    Shared barcodes (1)
+      7890000000017 rings up more than one product
+        line 5: A (Arroz)
+        line 8: D (Fardo)
+
+    Products that scan with no price (2)
+      line 1: A (Arroz) has a barcode, but no regular price for one
+      line 2: B (Feijao) has a barcode, but no regular price for one
+
+    Packs that contain themselves (1)
+      line 4: D (Fardo) contains itself, so it isn't priced: D > D
+
+    Checked 4 products, at the prices in force from 2027-01-08 on: 5 problems.
+
+    """
+  expect_problems("--from 2027-01-08", input, stdout)
+}
