@@ -71,6 +71,12 @@ pub spec fn has_code(products: [Product], index: Int, code: Str) -> Bool {
   0 <= index < products.size and products[index].code == code
 }
 
+pub spec fn Catalog.has_price_for_one(self, product: Int) -> Bool {
+  any price in @prices {
+    price.product == product and price.terms.minimum == 1 and price.terms.promotion is none
+  }
+}
+
 // It's the only regular price that its product has for a quantity of one.
 pub spec fn is_price_of_one(prices: [Price], price: Price) -> Bool {
   prices.has(price) and every other in prices {

@@ -34,6 +34,10 @@ pub spec fn shares_no_barcode(catalog: Catalog) -> Bool {
   }
 }
 
+pub spec fn prices_every_barcode(catalog: Catalog) -> Bool {
+  every barcode in catalog.barcodes { catalog.has_price_for_one(barcode.product) }
+}
+
 pub spec fn has_no_loop(products: [Product]) -> Bool {
   every pack in 0..products.size { not nesting.contains_itself(products, pack) }
 }
@@ -49,6 +53,7 @@ pub fn check(catalog: Catalog, limits: counts.Limits, window: Period) -> Report 
     (result.verdict == :clean)
       == (has_good_barcodes(catalog)
         and shares_no_barcode(catalog)
+        and prices_every_barcode(catalog)
         and has_no_loop(catalog.products)
         and (every reduction in reduced { reduction is not none })
         and counts.doubts(catalog, reduced, limits, window).size == 0
