@@ -13,9 +13,6 @@
   whose regular price for one is no more than that of one of the things in it, however deep.
 - **Is 25% too much to allow for packaging?** It lets a case of 24 that was entered as 20 pass, if the
   weights are net. `--packaging 10` catches that, and would doubt goods in heavy crates.
-- **Should a product with no price be reported?** The checker says no, since a layer may not be sold.
-  So an export that lost its prices, or was cut short, can get a clean report. Reporting a barcode that
-  has no price would catch some of those, and a closing line with a count of records would catch a cut.
 - **Does the store sell imports with short UPC-E barcodes?** The checker reads any 8 digits as an
   EAN-8, so it calls the sound UPC-E 04963406 bad, and suggests a digit that would spoil it. Its
   12-digit form, 049000006346, passes. Accepting both kinds would let some typos through, against rule 5.
@@ -39,6 +36,7 @@
 7. A file that couldn't be read in full never gets a clean report.
 8. A pack of three or more at no more than the regular price of one never gets a clean report, whether
    that's its regular price, a quantity price, or a promotion on a day that's checked.
+9. A file in which a product has a barcode and no regular price for one never gets a clean report.
 
 ## Other rules
 - Codes are matched exactly, so `a1` and `A1` are two products. Spaces around a cell are dropped.
@@ -62,6 +60,9 @@
 - A pack is compared with smaller packs whose size doesn't divide its own, but not with another
   product of the same size.
 - A price of 0 is accepted, and is compared like any other.
+- A product that scans with no price is one problem, given by its own line, in the file's order. It's
+  listed even if its barcode is bad, but not for a line that was left out, nor if it's a pack that can't
+  be priced.
 - A store's own short codes, and words such as SEM GTIN, are bad barcodes. Leave those lines out.
 - A dearer price counts as one problem, however many prices undercut it.
 - Unit prices are shown cut off and not rounded, and end in `...` if they have more digits.

@@ -1,8 +1,8 @@
 # Wholesale Pack Price Checker
 
 `packcheck` reads a store's product file before it goes to the tills. It lists bad check digits,
-shared barcodes, packs that contain themselves, implausible pack counts, and the quantities and dates
-at which buying in bulk costs more than buying loose.
+shared barcodes, products that scan with no price, packs that contain themselves, implausible pack
+counts, and the quantities and dates at which buying in bulk costs more than buying loose.
 
     stet build
     tmp/main examples/store.txt --from 2027-01-08
@@ -29,6 +29,9 @@ Give `-` as the file to read standard input. The exit code is 0 if all is well, 
 problems, and 2 if the check is incomplete: an option is wrong, the file is missing or has no
 products, or some lines couldn't be used. Those lines are listed, and the rest are still checked.
 
+**A file that was cut short can go unnoticed.** It has no closing count of records, so if what's left
+is sound, it gets a clean report.
+
 ## The product file
 It's UTF-8 or Latin-1 text, with a record on each line, in any order. `#` begins a comment line.
 
@@ -39,7 +42,8 @@ It's UTF-8 or Latin-1 text, with a record on each line, in any order. `#` begins
     promo;CODE;MINIMUM;PRICE;FIRST_DAY;LAST_DAY
 
 - A pack holds COUNT of one other product, which may be a pack too. GRAMS may be empty.
-- A product may have any number of barcodes, prices and promotions.
+- A product may have any number of barcodes, prices and promotions. If it has a barcode, it needs a
+  regular price for a quantity of one, which may be 0. A promotion or a quantity price isn't enough.
 - PRICE is what one single or one whole pack costs when at least MINIMUM of them are bought. Write it
   as `1250,90` or `1250.90`, with no thousands separator.
 - Days are `2027-01-08` or `08/01/2027`, and a promotion includes both.
@@ -73,6 +77,8 @@ Proved, for every input:
   it pass. Eight digits are read as an EAN-8, so write a short UPC-E in its 12-digit form.
 - **Shared barcodes.** Two products' barcodes that are the same, apart from any zeros at the front,
   are found together, and no others are.
+- **Missing prices.** A product is found to scan with no price just when it has a barcode and no
+  regular price for one, unless it's a pack that can't be reduced. Each is found once, in order.
 - **Loops.** A pack is found to be on a loop just when it contains itself, and then it's never priced.
 - **Base units.** A pack that's reduced has its count times the base units of what it holds. Any other
   is found with a true reason why it can't be.
@@ -88,8 +94,9 @@ Proved, for every input:
   report is then never clean.
 - **Weights.** The test of whether a weight is within the allowed range is exact, and can't overflow.
 - **The verdict.** It's "incomplete" just when a line was left out or there are no products. Otherwise
-  it's "clean" just when there's no bad or shared barcode, no pack that can't be reduced, no dearer
-  bulk offer, and no count that the checker doubts.
+  it's "clean" just when there's no bad or shared barcode, no product with a barcode and no regular
+  price for one, no pack that can't be reduced, no dearer bulk offer, and no count that the checker
+  doubts.
 - **The exit code.** Once the options are accepted, it's 2 unless the file was read to its end and the
   whole report on it was printed. Then it's the code of that report's verdict. A closed output pipe, as
   with `| head`, ends the run early with 141.

@@ -87,6 +87,7 @@ pub spec fn is_price_of_one(prices: [Price], price: Price) -> Bool {
 
 pub fn Catalog.regular_prices_for_one(self) -> List<Centavos?> {
   claim result.size == @products.size
+  claim every at in 0..@products.size { (result[at] is not none) == @has_price_for_one(at) }
   claim every price in @prices {
     if is_price_of_one(@prices, price) { result[price.product] == price.terms.centavos }
   }

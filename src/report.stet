@@ -72,6 +72,10 @@ pub fn check(catalog: Catalog, limits: counts.Limits, window: Period) -> Report 
     Section { title: "Lines that were left out", findings: bad_lines(catalog) },
     Section { title: "Bad barcodes", findings: bad_barcodes(catalog) },
     Section { title: "Shared barcodes", findings: shared_barcodes(catalog) },
+    Section {
+      title: "Products that scan with no price",
+      findings: unpriced_products(catalog, reductions),
+    },
     Section { title: "Packs that contain themselves", findings: looping_packs(catalog.products) },
     Section {
       title: "Other packs that can't be priced",
@@ -152,6 +156,17 @@ fn shared_barcodes(catalog: Catalog) -> List<Finding> {
     details: group.map(
       barcode => "line {barcode.line}: {label(catalog.products[barcode.product])}"
     ),
+  })
+}
+
+fn unpriced_products(catalog: Catalog, reductions: [Reduction?]) -> List<Finding> {
+  proved require reductions.size == catalog.products.size
+  claim if every reduction in reductions { reduction is not none } {
+    (result.size == 0) == prices_every_barcode(catalog)
+  }
+
+  till.unpriced_scans(catalog, reductions).map(product => {
+    about(catalog.products[product], "has a barcode, but no regular price for one")
   })
 }
 

@@ -24,6 +24,8 @@ test "bad and shared barcodes are listed" {
     "barcode;CAN;96385070",
     "barcode;CAN;123",
     "barcode;CASE;SEM GTIN",
+    "price;CAN;1;3,49",
+    "price;CASE;1;76,80",
   ])
     == [
       "Bad barcodes (3)",
@@ -54,6 +56,13 @@ test "packs that can't be reduced are listed with the reason" {
       "  line 4: D (Fardo) holds GONE, which isn't in the file",
       "  line 6: E (Fardo) has a count of 0",
     ]
+}
+
+test "a pack that can't be priced isn't listed again for its barcode" {
+  expect findings(["pack;D;Fardo;;6;GONE", "barcode;D;96385074"]) == [
+    "Other packs that can't be priced (1)",
+    "  line 1: D (Fardo) holds GONE, which isn't in the file",
+  ]
 }
 
 test "implausible counts are listed with the evidence" {
@@ -116,6 +125,7 @@ test "every loop and every shared barcode is printed, with all of its lines" {
     "barcode;B;00000096385074",
     "barcode;C;0036000291452",
     "barcode;C;000096385074",
+    "price;CAN;1;3,49",
   ])
     == [
       "Shared barcodes (2)",

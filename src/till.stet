@@ -80,6 +80,47 @@ pub fn offers(catalog: Catalog, reductions: [Reduction?]) -> List<Offer> {
   found
 }
 
+// Packs with no reduction are reported for that instead.
+pub spec fn scans_unpriced(catalog: Catalog, reductions: [Reduction?], product: Int) -> Bool {
+  (any barcode in catalog.barcodes { barcode.product == product })
+    and reductions.get(product) is some(some(_))
+    and not catalog.has_price_for_one(product)
+}
+
+// Returns the products that have a barcode, but no regular price for one.
+pub fn unpriced_scans(catalog: Catalog, reductions: [Reduction?]) -> List<Size> {
+  proved require reductions.size == catalog.products.size
+  claim every product in result { scans_unpriced(catalog, reductions, product) }
+  claim every barcode in catalog.barcodes {
+    barcode.product < reductions.size
+      and if scans_unpriced(catalog, reductions, barcode.product) { result.has(barcode.product) }
+  }
+
+  // Each is listed once, in the file's order.
+  claim every at in 1..result.size { result[at - 1] < result[at] }
+
+  var has_barcode = List.filled(catalog.products.size, false)
+  for done, barcode in catalog.barcodes {
+    invariant every earlier in catalog.barcodes[..done] { has_barcode.get(earlier.product) == true }
+    invariant every at in 0..has_barcode.size {
+      if has_barcode[at] {
+        any other in catalog.barcodes { other.product == at }
+      }
+    }
+
+    has_barcode[barcode.product] = true
+  }
+
+  var found = List<Size>()
+  for product, price in catalog.regular_prices_for_one() {
+    if has_barcode[product] and reductions[product] is not none and price is none {
+      found.push(product)
+    }
+  }
+
+  found
+}
+
 pub spec fn is_open(offer: Offer, day: Int) -> Bool {
   if offer.promotion is some(period) { period.first <= day <= period.last } else { true }
 }
