@@ -242,3 +242,31 @@ test "only a regular price for one, even of 0, lets a product ring up" with scen
     """
   expect_problems("--from 2027-01-08", input, stdout)
 }
+
+test "a UPC-E is still a bad barcode, but the advice is its 12-digit form" with scenarios {
+  input = """
+    single;COLA;Cola
+    barcode;COLA;04963406
+    barcode;COLA;04963407
+    barcode;COLA;01234531
+    barcode;COLA;01234543
+    barcode;COLA;04252614
+    barcode;COLA;14963403
+    barcode;COLA;01234565
+    barcode;COLA;049000006346
+    price;COLA;1;5,00
+    """
+  stdout = """
+    Bad barcodes (6)
+      line 2: 04963406 on COLA (Cola) looks like a UPC-E, so write it as 049000006346
+      line 3: 04963407 on COLA (Cola) should have the check digit 0
+      line 4: 01234531 on COLA (Cola) looks like a UPC-E, so write it as 012300000451
+      line 5: 01234543 on COLA (Cola) looks like a UPC-E, so write it as 012340000053
+      line 6: 04252614 on COLA (Cola) looks like a UPC-E, so write it as 042100005264
+      line 7: 14963403 on COLA (Cola) should have the check digit 7
+
+    Checked 1 product, at the prices in force from 2027-01-08 on: 6 problems.
+
+    """
+  expect_problems("--from 2027-01-08", input, stdout)
+}
