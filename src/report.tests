@@ -39,6 +39,44 @@ test "bad and shared barcodes are listed" {
     ]
 }
 
+type Digit = Int where 0 <= it <= 9
+
+// A UPC-E is a UPC-A without its run of zeros, which comes after 2 to 5 of the maker's digits.
+test "a sound UPC-E that fails is advised as the UPC-A that it shortens" (digits: [Digit; 6]) {
+  [a, b, c, d, e, f] = digits
+  (long_body, short_body) = match each(2, 3, 4, 5) {
+    2 => ("0{a}{b}{c % 3}0000{d}{e}{f}", "0{a}{b}{d}{e}{f}{c % 3}")
+    3 => ("0{a}{b}{c}00000{e}{f}", "0{a}{b}{c}{e}{f}3")
+    4 => ("0{a}{b}{c}{d}00000{f}", "0{a}{b}{c}{d}{f}4")
+    else => ("0{a}{b}{c}{d}{e}0000{5 + f % 5}", "0{a}{b}{c}{d}{e}{5 + f % 5}")
+  }
+
+  for digit in 0..=9 {
+    (long, short) = ("{long_body}{digit}", "{short_body}{digit}")
+    found = findings(["single;A;Cola", "barcode;A;{short}", "price;A;1;5"])
+    if passes(short) {
+      expect found == []
+    } else if passes(long) {
+      expect found == [
+        "Bad barcodes (1)",
+        "  line 2: {short} on A (Cola) looks like a UPC-E, so write it as {long}",
+      ]
+    } else {
+      expect found is [_, advice] and advice.contains("should have the check digit")
+    }
+  }
+}
+
+// From the left, the digits of an EAN-8 or a UPC-A weigh 3, 1, 3 and so on.
+fn passes(barcode: Str) -> Bool {
+  var sum = 0
+  for at, byte in barcode.bytes {
+    sum += (Int(byte) - 48) * if at % 2 == 0 { 3 } else { 1 }
+  }
+
+  sum % 10 == 0
+}
+
 test "packs that can't be reduced are listed with the reason" {
   expect findings([
     "pack;A;Fardo;;6;B",
