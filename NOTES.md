@@ -13,9 +13,6 @@
   whose regular price for one is no more than that of one of the things in it, however deep.
 - **Is 25% too much to allow for packaging?** It lets a case of 24 that was entered as 20 pass, if the
   weights are net. `--packaging 10` catches that, and would doubt goods in heavy crates.
-- **Does the store sell imports with short UPC-E barcodes?** The checker reads any 8 digits as an
-  EAN-8, so it calls the sound UPC-E 04963406 bad, and suggests a digit that would spoil it. Its
-  12-digit form, 049000006346, passes. Accepting both kinds would let some typos through, against rule 5.
 - **Is the price per unit all that matters?** The checker lists a six-pack at 18,00 against a
   four-pack at 11,96, though four-packs can't make six. It never compares a price with a larger pack,
   or with another of the same size, so 24 cans at 3,40 pass beside six-packs that come to 3,20 a can.
@@ -37,6 +34,7 @@
 8. A pack of three or more at no more than the regular price of one never gets a clean report, whether
    that's its regular price, a quantity price, or a promotion on a day that's checked.
 9. A file in which a product has a barcode and no regular price for one never gets a clean report.
+10. Eight digits pass only as an EAN-8, and a barcode that the report says to write does pass.
 
 ## Other rules
 - Codes are matched exactly, so `a1` and `A1` are two products. Spaces around a cell are dropped.
@@ -63,6 +61,10 @@
 - A product that scans with no price is one problem, given by its own line, in the file's order. It's
   listed even if its barcode is bad, but not for a line that was left out, nor if it's a pack that can't
   be priced.
+- Where eight digits fail, begin with 0, and have a 12-digit form that passes, the advice is to write
+  that form. For `0abcdefK` it's `0abf0000cdeK` if f is 0, 1 or 2, `0abc00000deK` if it's 3,
+  `0abcd00000eK` if it's 4, and otherwise `0abcde0000fK`. A mistyped EAN-8 can get that advice too. The
+  two forms don't count as a shared barcode.
 - A store's own short codes, and words such as SEM GTIN, are bad barcodes. Leave those lines out.
 - A dearer price counts as one problem, however many prices undercut it.
 - Unit prices are shown cut off and not rounded, and end in `...` if they have more digits.

@@ -74,7 +74,8 @@ Proved, for every input:
   it found there is kept unchanged, for the product whose code it names.
 - **Check digits.** A barcode passes just when it has 8, 12, 13 or 14 digits and the right GS1 check
   digit. One that passes never does with a digit changed. A suggested check digit is the one that makes
-  it pass. Eight digits are read as an EAN-8, so write a short UPC-E in its 12-digit form.
+  it pass. Eight digits are read as an EAN-8, so write a short UPC-E in its 12-digit form. A 12-digit
+  form is only suggested if it passes.
 - **Shared barcodes.** Two products' barcodes that are the same, apart from any zeros at the front,
   are found together, and no others are.
 - **Missing prices.** A product is found to scan with no price just when it has a barcode and no
@@ -109,6 +110,8 @@ Only tested:
 - Reading a line's cells, amounts and dates, and passing over only comments and empty lines.
 - That no line is left out without a reason, that no record is kept twice or made up, and that a
   product keeps just one regular price for each minimum.
+- That a UPC-E which fails is recognized, and that the suggested 12 digits are its own. That's tried by
+  shortening generated UPC-As.
 - Which other counts are doubted, that a fair price isn't, what each doubt names, and their order.
   That's compared with opening each pack by hand.
 - The report's text. The lines, quantities and dates that it prints for dearer offers are read back

@@ -1,7 +1,11 @@
 // Checks GS1 barcodes: EAN-8, UPC-A, EAN-13, and the GTIN-14 (DUN-14) of a case.
 import ./catalog { Barcode }
 
-pub type Fault = not_digits | wrong_length | wrong_check_digit(expected: Int)
+pub type Fault =
+  | not_digits
+  | wrong_length
+  | wrong_check_digit(expected: Int)
+  | upc_e(long_form: [u8; 12])  // It fails as an EAN-8, but would pass as a UPC-E.
 
 // GS1 weighs the digits 1, 3, 1, 3 and so on, starting from the check digit at the right.
 spec fn weighted_sum(digits: [u8], size: Int) -> Int {
@@ -21,20 +25,40 @@ pub spec fn is_gtin(text: [u8]) -> Bool {
 pub fn fault(text: [u8]) -> Fault? {
   claim (result is none) == is_gtin(text)
 
-  // The reason is true, and the suggested digit is the one ending that makes the barcode pass.
+  // The reason is true, and the suggested digit is the one ending that makes the barcode pass. A
+  // suggested 12-digit form passes too, and keeps the check digit.
   claim match result {
     some(:not_digits) => not is_digits(text)
     some(:wrong_length) => not has_gtin_length(text)
     some(:wrong_check_digit(digit)) => text.size > 0 and 0 <= digit <= 9 and every ending: u8 {
       is_gtin(text[..text.size - 1] + [ending]) == (Int(ending) == Int('0') + digit)
     }
+    some(:upc_e(long_form)) =>
+      text.size == 8 and text[0] == '0' and is_gtin(long_form) and long_form[11] == text[7]
     none => true
   }
 
   if not text.all(byte => byte.is_digit()) { return :not_digits }
   if text.size is not 8 | 12 | 13 | 14 { return :wrong_length }
   expected = check_digit(text[..text.size - 1])
-  if Int(text[text.size - 1]) - Int('0') == expected { none } else { :wrong_check_digit(expected) }
+  found = Int(text[text.size - 1]) - Int('0')
+  if found == expected { return none }
+  if expand_upc_e(text) is some(long_form) and found == check_digit(long_form[..11]) {
+    return :upc_e(long_form)
+  }
+
+  :wrong_check_digit(expected)
+}
+
+// A UPC-E is a UPC-A without a run of zeros. Its seventh digit says where they go.
+fn expand_upc_e(digits: [u8]) -> [u8; 12]? {
+  ['0', a, b, c, d, e, f, check] = digits else return none
+  match f {
+    '0'..='2' => ['0', a, b, f, '0', '0', '0', '0', c, d, e, check]
+    '3' => ['0', a, b, c, '0', '0', '0', '0', '0', d, e, check]
+    '4' => ['0', a, b, c, d, '0', '0', '0', '0', '0', e, check]
+    else => ['0', a, b, c, d, e, '0', '0', '0', '0', f, check]
+  }
 }
 
 fn check_digit(body: [u8]) -> Int {

@@ -28,6 +28,10 @@ test "a product may repeat its own barcode, and have several" {
   expect shared_lines([(0, "12"), (0, "12"), (1, "12")]) == [[1, 2, 3]]
 }
 
+test "a UPC-E isn't shared with its 12-digit form" {
+  expect shared_lines([(0, "04963406"), (1, "049000006346")]) == []
+}
+
 test "zeros at the end do tell barcodes apart" {
   expect shared_lines([(0, "12"), (1, "120")]) == []
 }

@@ -140,6 +140,7 @@ fn bad_barcodes(catalog: Catalog) -> List<Finding> {
       :not_digits => "isn't all digits"
       :wrong_length => "doesn't have 8, 12, 13 or 14 digits"
       :wrong_check_digit(expected) => "should have the check digit {expected}"
+      :upc_e(long_form) => "looks like a UPC-E, so write it as {long_form.utf8_lossy()}"
     }
 
     product = catalog.products[barcode.product]
