@@ -1,23 +1,7 @@
 # Notes
 
 ## Open questions for the owner
-- **What does the store's product file look like?** The spec names its contents, and not its layout.
-  The checker reads a layout of its own, which README.md gives, so the store's export has to match it.
-- **Which price does the till charge?** The checker takes it to be the price with the highest
-  minimum quantity that the customer reaches, even where that's dearer. A promotion replaces only the
-  regular price that has the same minimum. Of two such promotions on one day, the lower is charged.
-- **Should a loose price count if it takes several sales to get it?** The checker says yes. With cans
-  at 3,00, and at 4,00 from 6 up, it lists a case of 12 at 42,00, which beats twelve cans in one sale.
-- **When is a pack count implausible?** The spec gives no figures. The checker doubts a count below 2
-  or above 1,000, a pack that's over 5% lighter or over 25% heavier than its contents, and a pack
-  whose regular price for one is no more than that of one of the things in it, however deep.
-- **Is 25% too much to allow for packaging?** It lets a case of 24 that was entered as 20 pass, if the
-  weights are net. `--packaging 10` catches that, and would doubt goods in heavy crates.
-- **Is the price per unit all that matters?** The checker lists a six-pack at 18,00 against a
-  four-pack at 11,96, though four-packs can't make six. It never compares a price with a larger pack,
-  or with another of the same size, so 24 cans at 3,40 pass beside six-packs that come to 3,20 a can.
-- **Are there mixed packs?** The checker takes each pack to hold one product. A kit of different
-  products has no unit price, so it's listed as a single.
+None.
 
 ## Rules that must always hold
 1. A bulk offer is listed when it costs more per unit than a looser way to buy the same goods, and
@@ -37,6 +21,8 @@
 10. Eight digits pass only as an EAN-8, and a barcode that the report says to write does pass.
 
 ## Other rules
+- The owner has accepted what README.md gives as the file's layout and the till's rule, and that a loose
+  price counts even if it takes several sales to get it.
 - Codes are matched exactly, so `a1` and `A1` are two products. Spaces around a cell are dropped.
 - Lines end in LF or CR LF. One with a CR in the middle is a bad line, even if that's between quotes.
 - A byte-order mark is dropped at the start of any line, so exports can be joined.
@@ -51,12 +37,17 @@
 - A pack is reported and not priced if its count is 0, if it holds an unlisted product or a pack that
   can't be priced, or if its base units don't fit in 63 bits. A count that's merely implausible is
   still used for prices.
+- A pack is doubted if its count is 1 or above `--max-count`, if it's over 5% lighter than its contents
+  or heavier by more than `--packaging`, or if its regular price for one is no more than that of one of
+  the things in it, however deep. The default of 25% lets a case of 24 that was entered as 20 pass, if
+  the weights are net.
 - A doubt about a pack's price names the outermost thing inside that fits the rule. Each doubted
   quantity price or promotion is one problem, and they follow the pack's other doubts, in the order of
   their lines. A doubted price is still compared as a bulk offer. A pack that can't be priced gets no
   doubts.
-- A pack is compared with smaller packs whose size doesn't divide its own, but not with another
-  product of the same size.
+- Only the price per unit matters, so a pack is compared with smaller packs whose size doesn't divide
+  its own. It's never compared with a larger pack, or with another product of the same size.
+- There are no mixed packs. A kit of different products has no unit price, so it's listed as a single.
 - A price of 0 is accepted, and is compared like any other.
 - A product that scans with no price is one problem, given by its own line, in the file's order. It's
   listed even if its barcode is bad, but not for a line that was left out, nor if it's a pack that can't
