@@ -124,4 +124,5 @@ Checked at run time: a unit price that's printed as dearer than another really i
 A file of a million lines, with 300,000 products, takes about 1.5 seconds and 300 MB. For one single
 and its packs, the time grows with the square of the number of prices that apply at once, times the
 number of days on which they change. So 10,000 one-day promotions take under a second, but 2,000 on a
-product that also has 2,000 quantity prices take about 40 seconds.
+product that also has 2,000 quantity prices take about 40 seconds. Doubting a price opens its pack
+layer by layer, so 3,000 promotions on a pack that's nested 200,000 deep take about 5 seconds.

@@ -48,3 +48,12 @@ awk 'BEGIN {
     printf "promo;S;1;2,99;%d-%02d-%02d;%d-%02d-%02d\n", year, month, day, year, month, day
 }' > large
 expect_summary 2 '1 problem'
+
+# 100,000 six-packs on promotion at one can's price. Each has a UPC-E, and no regular price.
+awk 'BEGIN {
+  for (i = 0; i < 100000; i++) {
+    printf "single;S%d;Lata\npack;P%d;Fardo;;6;S%d\nbarcode;P%d;04963406\n", i, i, i, i
+    printf "price;S%d;1;3,49\npromo;P%d;1;3,49;2027-01-10;2027-01-20\n", i, i
+  }
+}' > large
+expect_summary 200,000 '300,001 problems'
