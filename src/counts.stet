@@ -40,6 +40,13 @@ spec fn is_checked(prices: [Price], price: Price, window: Period) -> Bool {
   }
 }
 
+// The pack has at least three times the base units of the product that's inside it.
+spec fn holds_three_of(reductions: [Reduction?], pack: Int, inner: Int) -> Bool {
+  reductions.get(pack) is some(some(whole))
+    and reductions.get(inner) is some(some(part))
+    and whole.units >= 3 * part.units
+}
+
 // At this price, three or more of something cost no more than the regular price for one of it.
 pub spec fn sells_three_as_one(
   catalog: Catalog,
@@ -50,9 +57,7 @@ pub spec fn sells_three_as_one(
   is_checked(catalog.prices, pack, window) and any inner in catalog.prices {
     is_price_of_one(catalog.prices, inner)
       and nesting.contains(catalog.products, pack.product, inner.product)
-      and reductions.get(pack.product) is some(some(whole))
-      and reductions.get(inner.product) is some(some(part))
-      and whole.units >= 3 * part.units
+      and holds_three_of(reductions, pack.product, inner.product)
       and pack.terms.centavos <= inner.terms.centavos
   }
 }
@@ -112,7 +117,14 @@ pub fn doubts(
     }
   }
 
-  for price in catalog.prices {
+  for done, price in catalog.prices {
+    invariant every at, other in catalog.prices {
+      if sells_three_as_one(catalog, reductions, window, other)
+          and (at < done or is_price_of_one(catalog.prices, other)) {
+        any pair in found { pair.0 == other.product }
+      }
+    }
+
     if is_offer_within(price.terms, window)
         and doubt_offer(catalog.products, reductions, prices, price) is some(doubt) {
       found.push((price.product, doubt))
@@ -138,6 +150,15 @@ fn doubt_offer(
   prices_for_one: [Centavos?],
   offer: Price,
 ) -> Doubt? {
+  claim every inner in 0..products.size {
+    if nesting.contains(products, offer.product, inner)
+        and holds_three_of(reductions, offer.product, inner)
+        and prices_for_one.get(inner) is some(some(each))
+        and offer.terms.centavos <= each {
+      result is not none
+    }
+  }
+
   whole = try reductions[offer.product]
   (count, inner) = try find_inside(products, offer.product, at => {
     part = reductions[at] else panic("what a reduced pack holds is reduced")
