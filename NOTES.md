@@ -19,6 +19,11 @@ None.
    that's its regular price, a quantity price, or a promotion on a day that's checked.
 9. A file in which a product has a barcode and no regular price for one never gets a clean report.
 10. Eight digits pass only as an EAN-8, and a barcode that the report says to write does pass.
+11. On the checked days, a repriced file has no dearer bulk offer outside the families under "Not
+    repriced".
+12. On a checked day, no quantity of any product costs more in a repriced file than before, or loses
+    its price.
+13. Nothing is ever overwritten. Nothing is written without `--reprice`, or if the check is incomplete.
 
 ## Other rules
 - The owner has accepted what README.md gives as the file's layout and the till's rule, and that a loose
@@ -59,3 +64,13 @@ None.
 - A store's own short codes, and words such as SEM GTIN, are bad barcodes. Leave those lines out.
 - A dearer price counts as one problem, however many prices undercut it.
 - Unit prices are shown cut off and not rounded, and end in `...` if they have more digits.
+- "Not repriced" lists only families that have a dearer offer. A family is repriced in full, so a
+  regular price that a promotion hides on every checked day is lowered along with the rest.
+- `--max-cut` is a whole number, and a cut of exactly that much is allowed. It does nothing without
+  `--reprice`.
+- If NEW already exists, that's said before the product file is read, so there's no report even if the
+  check would be incomplete. If NEW was written and then the report can't be printed, NEW stays.
+- A replaced line keeps any byte-order mark that it began with. A last line with no ending gets one if
+  lines are added after it.
+- A new line's code is quoted if it has a semicolon or a quote. A rare Latin-1 code, such as `CAFÉ®`,
+  would be read as other text on a line of its own, so it's written in UTF-8 to keep rule 11.
