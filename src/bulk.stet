@@ -97,7 +97,7 @@ fn is_dearer(bulk: Offer, loose: Offer) -> Bool {
 }
 
 // The fewest of the bulk product that hold enough units to earn the loose offer.
-fn quantity_to_qualify(bulk: Offer, loose: Offer) -> Int {
+pub fn quantity_to_qualify(bulk: Offer, loose: Offer) -> Int {
   require loose.units <= bulk.units
   claim (result - 1) * bulk.units < loose.minimum * loose.units <= result * bulk.units
 

@@ -146,6 +146,13 @@ pub spec fn covers(tier: Tier, quantity: Int) -> Bool {
   tier.offer.minimum <= quantity and if tier.most is some(most) { quantity <= most } else { true }
 }
 
+pub fn Tier.includes(self, quantity: Int) -> Bool {
+  claim result == covers(self, quantity)
+
+  if @most is some(most) and quantity > most { return false }
+  @offer.minimum <= quantity
+}
+
 // Returns the offers that are in force on a day, with the quantities at which each is charged.
 pub fn tiers(all: [Offer], day: Day) -> List<Tier> {
   claim every tier in result {

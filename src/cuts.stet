@@ -1,0 +1,96 @@
+// Works out the new prices that leave one family with no dearer bulk offer.
+import ./bulk
+import ./days { Day }
+import ./money { Centavos }
+import ./records { Positive, Terms }
+import ./till { Offer }
+
+// A new price, and what the original file charged for its minimum quantity.
+pub data Cut {
+  product: Size,
+  terms: Terms,
+  was: Centavos,
+  replaces: Int? = none,  // The line of the regular price with the same minimum, if there is one.
+}
+
+// From this quantity up, a product is undercut at any price above `centavos`.
+data Ceiling { quantity: Positive, centavos: Centavos }
+
+// Returns the new regular prices, which are worked out as if there were no promotions.
+pub fn for_family(family: [Offer]) -> List<Cut> {
+  regular = family.filter(offer => offer.promotion is none)
+  any_day = days.end_of_time
+  tiers = till.tiers(regular, any_day)
+  lowered_on(regular, any_day).map(offer => {
+    before = charged(tiers, offer)
+    Cut {
+      product: offer.product,
+      terms: Terms { minimum: offer.minimum, centavos: offer.centavos, promotion: none },
+      was: before.centavos,
+      replaces: if before.minimum == offer.minimum { before.line } else { none },
+    }
+  })
+}
+
+// The offer that these tiers charge for the lowered offer's product and minimum.
+fn charged(tiers: [till.Tier], lowered: Offer) -> Offer {
+  tier = tiers.first_where(tier => {
+    tier.offer.product == lowered.product and tier.includes(lowered.minimum)
+  }) else panic("only a quantity that has a price is lowered")
+
+  tier.offer
+}
+
+// Returns the lower prices that are needed on one day, from the smallest pack to the largest. Each
+// is the offer that it takes over from, with a new minimum and price.
+fn lowered_on(family: [Offer], day: Day) -> List<Offer> {
+  in_force =
+    till.tiers(family, day).map(tier => tier.offer).sorted_by(offer => (offer.units, offer.product))
+
+  var lowered = List<Offer>()
+  for own in in_force.chunks_by(offer => offer.product) {
+    // An offer that has been lowered can stay among these, since it undercuts nothing more.
+    smaller = (in_force + lowered).filter(offer => offer.units < own[0].units)
+    lowered.append(lower_product(own, smaller))
+  }
+
+  lowered
+}
+
+// Goes up through the quantities at which one product's price or its ceiling can change.
+fn lower_product(own: [Offer], smaller: [Offer]) -> List<Offer> {
+  var ceilings = (own + smaller).filter_map(loose => ceiling_from(loose, own[0]))
+  ceilings.sort_by(ceiling => (ceiling.quantity, ceiling.centavos))
+  ceilings.dedup_by(ceiling => ceiling.quantity)
+
+  var lowered = List<Offer>(), current: Offer? = none, highest = Int.max_value()
+  for ceiling in ceilings {
+    highest = min(highest, ceiling.centavos)
+    current = own.first_where(offer => offer.minimum == ceiling.quantity) else current
+    if current is some(offer) and offer.centavos > highest {
+      cheaper = Offer { ..offer, minimum: ceiling.quantity, centavos: highest }
+      lowered.push(cheaper)
+      current = cheaper
+    }
+  }
+
+  lowered
+}
+
+// The limit that a loose offer puts on the pack's product. It's none if no price is that high.
+fn ceiling_from(loose: Offer, pack: Offer) -> Ceiling? {
+  require loose.units <= pack.units
+
+  // It's the highest price in whole centavos that isn't dearer per unit, and it starts at the first
+  // quantity that holds enough to earn the loose offer.
+  claim match result {
+    some(ceiling) => ceiling.centavos * loose.units <= loose.centavos * pack.units
+      and (ceiling.centavos + 1) * loose.units > loose.centavos * pack.units
+      and ceiling.quantity * pack.units >= loose.minimum * loose.units
+      and (ceiling.quantity - 1) * pack.units < loose.minimum * loose.units
+    none => Int.max_value() * loose.units < loose.centavos * pack.units
+  }
+
+  centavos = try Centavos.of(i128(loose.centavos) * pack.units / loose.units)
+  Ceiling { quantity: bulk.quantity_to_qualify(pack, loose), centavos }
+}
