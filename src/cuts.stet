@@ -1,35 +1,76 @@
 // Works out the new prices that leave one family with no dearer bulk offer.
 import ./bulk
-import ./days { Day }
+import ./days { Day, Period }
 import ./money { Centavos }
 import ./records { Positive, Terms }
+import ./schedule
 import ./till { Offer }
 
 // A new price, and what the original file charged for its minimum quantity.
 pub data Cut {
   product: Size,
   terms: Terms,
-  was: Centavos,
+  was: Centavos,          // For a promotion, this is the highest on its days.
   replaces: Int? = none,  // The line of the regular price with the same minimum, if there is one.
 }
 
 // From this quantity up, a product is undercut at any price above `centavos`.
 data Ceiling { quantity: Positive, centavos: Centavos }
 
-// Returns the new regular prices, which are worked out as if there were no promotions.
-pub fn for_family(family: [Offer]) -> List<Cut> {
+// Returns the new regular prices, and then the promotions that the window's days still need.
+pub fn for_family(family: [Offer], window: Period) -> List<Cut> {
   regular = family.filter(offer => offer.promotion is none)
-  any_day = days.end_of_time
-  tiers = till.tiers(regular, any_day)
-  lowered_on(regular, any_day).map(offer => {
+  lowered = lowered_on(regular, window.first)
+  kept = family.filter(offer => not lowered.any(other => takes_line_of(other, offer)))
+  regular_cuts(regular, lowered, window.first) + promotions(family, kept + lowered, window)
+}
+
+fn takes_line_of(lowered: Offer, offer: Offer) -> Bool {
+  lowered.line == offer.line and lowered.minimum == offer.minimum
+}
+
+fn regular_cuts(regular: [Offer], lowered: [Offer], day: Day) -> List<Cut> {
+  tiers = till.tiers(regular, day)
+  lowered.map(offer => {
     before = charged(tiers, offer)
     Cut {
       product: offer.product,
       terms: Terms { minimum: offer.minimum, centavos: offer.centavos, promotion: none },
       was: before.centavos,
-      replaces: if before.minimum == offer.minimum { before.line } else { none },
+      replaces: if takes_line_of(offer, before) { before.line } else { none },
     }
   })
+}
+
+// `repriced` has the new regular prices, and the original promotions.
+fn promotions(original: [Offer], repriced: [Offer], window: Period) -> List<Cut> {
+  var by_price = Map<(Size, Positive, Centavos), List<Cut>>()
+  for period in schedule.steady_periods(original, window) {
+    lowered = lowered_on(repriced, period.first)
+    if lowered.is_empty() { continue }
+    tiers = till.tiers(original, period.first)
+    for offer in lowered {
+      Offer { product, minimum, centavos, .. } = offer
+      terms = Terms { minimum, centavos, promotion: period }
+      cut = Cut { product, terms, was: charged(tiers, offer).centavos }
+      add_days(edit by_price.get_or_insert((product, minimum, centavos), []), cut)
+    }
+  }
+
+  by_price.values().flat_map(cuts => cuts)
+}
+
+// These all have the same product, minimum and price, so consecutive days share a promotion.
+fn add_days(edit cuts: List<Cut>, next: Cut) {
+  if edit cuts.last() is some(previous)
+      and previous.terms.promotion is some(earlier)
+      and next.terms.promotion is some(later)
+      and earlier.last + 1 == later.first {
+    previous.terms.promotion = Period { first: earlier.first, last: later.last }
+    previous.was = max(previous.was, next.was)
+  } else {
+    cuts.push(next)
+  }
 }
 
 // The offer that these tiers charge for the lowered offer's product and minimum.

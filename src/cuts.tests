@@ -9,12 +9,23 @@ const products = """
   pack;CASE;;;4;SIX
   """
 
-// Describes the cuts to these prices, which are on the first lines of the file.
+// A promotion in January 1970.
+fn promo(terms: Str, first: Int, last: Int) -> Text {
+  "promo;{terms};1970-01-{first.zero_pad(2)};1970-01-{last.zero_pad(2)}"
+}
+
+// Describes the cuts to these prices, which are on the file's first lines, from January 8 to 20.
 fn cuts_to(prices: [Str]) -> List<Text> {
   parsed = catalog.parse(prices.join("\n") + "\n" + products)
   expect parsed.bad_lines == []
-  for_family(till.offers(parsed, packs.reduce(parsed.products))).map(cut => {
-    place = if cut.replaces is some(line) { "on line {line}" } else { "added" }
+  offers = till.offers(parsed, packs.reduce(parsed.products))
+  for_family(offers, Period { first: 7, last: 19 }).map(cut => {
+    place = match (cut.replaces, cut.terms.promotion) {
+      (some(line), _) => "on line {line}"
+      (none, none) => "added"
+      (none, some(period)) => "on days {period.first + 1} to {period.last + 1}"
+    }
+
     code = parsed.products[cut.product].code
     "{cut.terms.minimum} x {code} from {cut.was} to {cut.terms.centavos} {place}"
   })
@@ -55,4 +66,30 @@ test "the largest prices and quantities are lowered exactly" {
   expect cuts_to(["price;CAN;1;{most}", "price;SIX;1;{most}"]) == []
   expect cuts_to(["price;CAN;{Int.max_value()};15372286728091293,01", "price;SIX;1;{most}"])
     == ["1537228672809129302 x SIX from {Int.max_value()} to {Int.max_value() - 1} added"]
+}
+
+test "a promotion on cans brings packs down on its checked days" {
+  expect cuts_to(["price;CAN;1;3,50", "price;SIX;1;20", promo("CAN;1;3", 1, 31)])
+    == ["1 x SIX from 2000 to 1800 on days 8 to 20"]
+  expect cuts_to(["price;CAN;1;3,50", "price;SIX;1;20", promo("CAN;1;3", 21, 31)]) == []
+}
+
+test "consecutive days share a promotion, which was the highest price on any of them" {
+  expect cuts_to([
+    "price;SIX;1;20",
+    promo("CAN;1;3", 9, 10),
+    promo("CAN;1;3", 11, 12),
+    promo("CAN;1;3", 14, 14),
+    promo("SIX;1;21", 10, 10),
+  ]) == ["1 x SIX from 2100 to 1800 on days 9 to 12", "1 x SIX from 2000 to 1800 on days 14 to 14"]
+}
+
+test "a new regular price doesn't take a promotion away from those who buy more" {
+  expect cuts_to(["price;CAN;12;3,25", "price;SIX;1;19,80", promo("SIX;1;17,40", 20, 31)])
+    == ["2 x SIX from 1980 to 1950 added", "2 x SIX from 1740 to 1740 on days 20 to 20"]
+}
+
+test "a regular price is lowered even where a promotion hides it" {
+  expect cuts_to(["price;CAN;1;3", "price;SIX;1;19", promo("SIX;1;17", 1, 31)])
+    == ["1 x SIX from 1900 to 1800 on line 2"]
 }

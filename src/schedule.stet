@@ -245,6 +245,17 @@ fn stretch_from(offers: [Offer], rest: Period) -> Stretch {
   Stretch { period, overcharges: found }
 }
 
+// Splits the window wherever a promotion starts or ends, and returns the parts in order.
+pub fn steady_periods(offers: [Offer], window: Period) -> List<Period> {
+  var periods = List<Period>(), first = window.first
+  loop {
+    last = last_unchanged_day(offers, Period { first, last: window.last })
+    periods.push(Period { first, last })
+    if last == window.last { return periods }
+    first = last + 1
+  }
+}
+
 fn last_unchanged_day(offers: [Offer], rest: Period) -> Day {
   claim rest.first <= result <= rest.last
   claim every offer in offers {
