@@ -11,7 +11,11 @@ pub fn parse(text: Str) -> Centavos? {
   "{whole}{fraction.pad_end(2, '0')}".parse_digits(10)
 }
 
-pub fn format(centavos: Centavos) -> Text { "R$ {centavos / 100},{(centavos % 100).zero_pad(2)}" }
+pub fn format(centavos: Centavos) -> Text { "R$ {format_plain(centavos)}" }
+
+pub fn format_plain(centavos: Centavos) -> Text {
+  "{centavos / 100},{(centavos % 100).zero_pad(2)}"
+}
 
 pub data UnitPrice { centavos: Centavos, units: Int } where units >= 1
 

@@ -1,5 +1,6 @@
-// Reads one line of the product file. README.md gives the layout.
+// Reads or writes one line of the product file. README.md gives the layout.
 import csv
+import time
 import ./days { Period }
 import ./money { Centavos }
 
@@ -103,4 +104,16 @@ fn parse_day(cell: Str) -> days.Day {
 
 fn expected(what: Str, cell: Str) -> Unreadable {
   Unreadable { reason: "expected {what}, but found \"{cell}\"" }
+}
+
+pub fn price_line(code: Str, terms: Terms, ending: csv.LineEnding) -> Text {
+  kind: Kind = if terms.promotion is none { :price } else { :promo }
+  var cells: List<Text> = [kind.name, code, "{terms.minimum}", money.format_plain(terms.centavos)]
+  if terms.promotion is some(period) {
+    for day in [period.first, period.last] { cells.push("{time.Date.from_day_number(day)}") }
+  }
+
+  var line = ""
+  csv.add_exact_row(edit line, cells, ';', ending)
+  line
 }

@@ -89,3 +89,9 @@ test "any weight, count and terms read back" (grams: Positive, count: Count, ter
   price = "{terms.minimum};{terms.centavos / 100},{(terms.centavos % 100).zero_pad(2)}"
   expect fact_of("price;A;{price}") == :price(Terms { ..terms, promotion: none })
 }
+
+test "a price line that's written reads back" (pieces: List<Piece>, terms: Terms) {
+  code = copy pieces.map(piece => copy piece.text()).join("").replace("\r", "\\").trim()
+  if code.is_empty() { return }
+  expect parse(price_line(code, terms, :lf).trim()) == Record { code, fact: :price(terms) }
+}

@@ -1,0 +1,63 @@
+// Puts new prices into a copy of the product file.
+import csv
+import ./catalog { Product }
+import ./cuts { Cut }
+import ./records
+
+const byte_order_mark = "\u{feff}"
+
+// A cut, and its line in the new file.
+pub data Change { line: Int, cut: Cut }
+
+// The changes are in the order of their lines.
+pub data NewFile { bytes: List<u8>, changes: List<Change> }
+
+pub fn with_cuts(file: [u8], products: [Product], all_cuts: [Cut]) -> NewFile {
+  lines = file.split_inclusive('\n').list()
+  ending: csv.LineEnding = if file.cut('\n').0.ends_with("\r") { :crlf } else { :lf }
+  replacements = Map.of_pairs(all_cuts.filter_map(cut => (try cut.replaces, cut)))
+  var new = NewFile { bytes: [], changes: [] }
+  for at, bytes in lines {
+    cut = replacements.get(at + 1) else {
+      new.bytes.extend(bytes)
+      continue
+    }
+
+    if bytes.starts_with(byte_order_mark) { new.bytes.extend(byte_order_mark) }
+    new.bytes.extend(spell(cut, products, lines, ending))
+    new.changes.push(Change { line: at + 1, cut })
+  }
+
+  for at, cut in additions(all_cuts) {
+    finish_line(edit new.bytes, ending)
+    new.bytes.extend(spell(cut, products, lines, ending))
+    new.changes.push(Change { line: lines.size + at + 1, cut })
+  }
+
+  new
+}
+
+// Returns the cuts that need a line of their own, in the order in which they're written.
+fn additions(all_cuts: [Cut]) -> List<Cut> {
+  all_cuts.filter(cut => cut.replaces is none).sorted_by(cut => match cut.terms.promotion {
+    none => (cut.product, false, cut.terms.minimum, 0)
+    some(period) => (cut.product, true, cut.terms.minimum, Int(period.first))
+  })
+}
+
+// The original's last line may have no ending, or half of one.
+fn finish_line(edit bytes: List<u8>, ending: csv.LineEnding) {
+  if bytes.ends_with("\n") { return }
+  bytes.extend(if bytes.ends_with("\r") { "\n" } else { ending.text() })
+}
+
+// Returns the cut's line, in the encoding of its product's line.
+fn spell(cut: Cut, products: [Product], lines: [[u8]], ending: csv.LineEnding) -> List<u8> {
+  product = products[cut.product]
+  text = records.price_line(product.code, cut.terms, ending)
+  if lines[product.line - 1].utf8() is not none { return text.into_bytes() }
+  latin1 = text.char_list().map(char => u8(Int(char)))
+
+  // Without the product's name, these bytes may be valid UTF-8, and would be read as another code.
+  if latin1.utf8() is none { latin1 } else { text.into_bytes() }
+}
