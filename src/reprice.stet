@@ -1,0 +1,105 @@
+// Chooses the families to reprice, and makes the new file.
+import ./catalog { Catalog, Price }
+import ./counts { Limits }
+import ./cuts { Cut }
+import ./days { Period }
+import ./packs { Reduction }
+import ./rewrite { NewFile }
+import ./schedule
+import ./till { Offer }
+
+pub type Percent = Int where 0 <= it <= 100
+
+pub const default_max_cut = 30
+
+// Why a family keeps its dearer offers.
+pub type Reason = is_doubted | falls_by_over(Percent) | would_be_doubted
+
+// A family is given by its single.
+pub data LeftAlone { single: Size, reason: Reason }
+
+pub data Repriced {
+  file: NewFile,
+  catalog: Catalog,             // The new file, as it's read back.
+  left_alone: List<LeftAlone>,  // In the order of their lines.
+}
+
+data Plan { cuts: List<Cut>, left_alone: List<LeftAlone> }
+
+pub fn run(
+  file: [u8],
+  original: Catalog,
+  limits: Limits,
+  window: Period,
+  max_cut: Percent,
+) -> Repriced {
+  chosen = plan(original, limits, window, max_cut)
+  new = rewrite.with_cuts(file, original.products, chosen.cuts)
+  Repriced { catalog: catalog.parse(new.bytes), file: new, left_alone: chosen.left_alone }
+}
+
+fn plan(original: Catalog, limits: Limits, window: Period, max_cut: Percent) -> Plan {
+  reductions = packs.reduce(original.products)
+  offers = till.offers(original, reductions)
+  dearer = Set.of(schedule.overcharges(offers, window).map(dated => dated.overcharge.bulk.base))
+  doubted = doubted_singles(original, reductions, limits, window)
+  var reasons = Map<Size, Reason>(), proposed = List<Cut>()
+  for single, family in offers
+      .filter(offer => dearer.has(offer.base))
+      .group_by(offer => offer.base) {
+    if doubted.has(single) {
+      reasons[single] = :is_doubted
+      continue
+    }
+
+    needed = cuts.for_family(family, window)
+    if needed.any(cut => is_too_deep(cut, max_cut)) {
+      reasons[single] = :falls_by_over(max_cut)
+    } else {
+      proposed.append(needed)
+    }
+  }
+
+  // A doubt depends only on its own family's prices, so all of the families can be tried at once.
+  for single in doubted_singles(with_prices(original, proposed), reductions, limits, window) {
+    if not doubted.has(single) { reasons[single] = :would_be_doubted }
+  }
+
+  Plan {
+    cuts: proposed.filter(cut => not reasons.has(single_of(reductions, cut.product))),
+    left_alone: reasons
+      .map((single, reason) => LeftAlone { single, reason })
+      .sorted_by(family => family.single),
+  }
+}
+
+fn is_too_deep(cut: Cut, max_cut: Percent) -> Bool {
+  claim never panics
+  claim result == (100 * cut.terms.centavos < (100 - max_cut) * cut.was)
+
+  100 * i128(cut.was - cut.terms.centavos) > i128(cut.was) * max_cut
+}
+
+fn doubted_singles(
+  catalog: Catalog,
+  reductions: [Reduction?],
+  limits: Limits,
+  window: Period,
+) -> Set<Size> {
+  proved require packs.are_right(catalog.products, reductions)
+
+  doubts = counts.doubts(catalog, reductions, limits, window)
+  Set.of(doubts.map(((pack, _)) => single_of(reductions, pack)))
+}
+
+fn single_of(reductions: [Reduction?], product: Size) -> Size {
+  reductions[product]?.base else panic("only a reduced product is doubted or repriced")
+}
+
+// The catalog as it would be after these cuts, whose lines aren't numbered yet.
+fn with_prices(original: Catalog, proposed: [Cut]) -> Catalog {
+  replaced = Set.of(proposed.filter_map(cut => cut.replaces))
+  kept = original.prices.filter(price => not replaced.has(price.line))
+  added = proposed.map(cut => Price { line: 0, product: cut.product, terms: cut.terms })
+  Catalog { products: original.products, prices: kept + added }
+}

@@ -1,0 +1,62 @@
+const products = "single;CAN;Lata;370\npack;SIX;Fardo;;6;CAN"
+
+// Reprices these lines, which follow `products`, for January 1970.
+fn repriced(lines: [Str], max_cut: Percent = default_max_cut) -> Repriced {
+  file = "{products}\n{lines.join("\n")}"
+  limits = Limits { max_count: 1000, packaging_percent: 25 }
+  run(file, catalog.parse(file), limits, Period { first: 0, last: 30 }, max_cut)
+}
+
+fn Repriced.new_prices(self) -> List<Int> { @file.changes.map(change => change.cut.terms.centavos) }
+
+fn expect_left_alone(new: Repriced, reason: Reason) {
+  expect new.left_alone == [LeftAlone { single: 0, reason }] and new.new_prices() == []
+}
+
+test "a family with no dearer offer on the checked days is neither touched nor listed" {
+  new = repriced([
+    "price;CAN;1;3\nprice;SIX;1;19\npromo;SIX;1;18;1970-01-01;1970-01-31",
+    each("", "pack;ONE;Doubted;;1;CAN"),
+  ])
+
+  expect new.left_alone == [] and new.new_prices() == []
+}
+
+test "a doubt about any pack comes first, even one that has no price" {
+  new = repriced(["price;CAN;1;3", each("price;SIX;1;19", "price;SIX;1;99"), "pack;X;;9;2;SIX"])
+  expect_left_alone(new, :is_doubted)
+}
+
+test "a pack that can't be priced isn't in the family" {
+  expect repriced(["price;CAN;1;3\nprice;SIX;1;19\npack;X;;;0;CAN"]).new_prices() == [1800]
+}
+
+test "a cut may be just as deep as the limit" {
+  expect repriced(["price;CAN;1;7\nprice;SIX;1;60"]).new_prices() == [4200]
+  expect_left_alone(repriced(["price;CAN;1;7\nprice;SIX;1;60,01"]), :falls_by_over(30))
+  expect_left_alone(repriced(["price;CAN;1;7\nprice;SIX;1;42,01"], 0), :falls_by_over(0))
+  expect repriced(["price;CAN;1;0\nprice;CAN;2;5"], 100).new_prices() == [0]
+}
+
+test "a promotion's cut is measured from the original price, and not the new regular one" {
+  new = repriced(["price;CAN;1;8\nprice;SIX;1;60\npromo;CAN;1;6,50;1970-01-05;1970-01-05"])
+  expect_left_alone(new, :falls_by_over(30))
+}
+
+test "a pack that would be doubted at its new price comes last" {
+  lines = "price;CAN;1;3\nprice;SIX;1;3,60\npromo;CAN;1;0,50;1970-01-05;1970-01-05"
+  expect_left_alone(repriced([lines]), :would_be_doubted)
+  expect_left_alone(repriced([lines], 10), :falls_by_over(10))
+}
+
+test "a new price is doubted against the new price of what's inside it" {
+  // The case goes down to 24,00 in quantity, which is below the six-pack's old price.
+  lines = "pack;CASE;;;4;SIX\nprice;CAN;1;1\nprice;SIX;1;25\nprice;CASE;1;26\nprice;CASE;2;26"
+  expect repriced([lines], 100).new_prices() == [600, 2400, 2400]
+}
+
+test "a family that's left alone doesn't hold up another" {
+  new = repriced(["price;CAN;1;1\nprice;SIX;1;19\nsingle;A;Sal\nprice;A;1;2\nprice;A;2;2,10"])
+  expect new.left_alone == [LeftAlone { single: 0, reason: :falls_by_over(30) }]
+  expect new.new_prices() == [200]
+}
