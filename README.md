@@ -24,6 +24,8 @@ Among that example's seven problems are these two:
 | `--until 2027-01-31` | The last such day | none |
 | `--max-count N` | The largest plausible pack count | 1000 |
 | `--packaging PERCENT` | How much packaging may add to the weight of a pack's contents | 25 |
+| `--reprice NEW` | A file to write, with [new prices](#repricing) in place of the dearer offers | none |
+| `--max-cut PERCENT` | How far `--reprice` may lower a price, from 0 to 100 | 30 |
 
 Give `-` as the file to read standard input. The exit code is 0 if all is well, 1 if there are
 problems, and 2 if the check is incomplete: an option is wrong, the file is missing or has no
@@ -67,6 +69,32 @@ A pack's price is also listed, under "Implausible pack counts", if it's no more 
 for one of something inside it, however deep. For a quantity price or a promotion, the pack has to hold
 three or more of that thing, since two for the price of one is a fair offer. A promotion counts if one
 of its days is checked.
+
+## Repricing
+    tmp/main examples/store.txt --from 2027-01-08 --reprice new.txt
+
+This writes a corrected copy of the file. It prints the new prices and the families that it left alone,
+and then the usual report on the copy, whose exit code it takes.
+
+A family is a single and the priceable packs that reduce to it, and it's only touched if the report
+lists a dearer offer in it. From the smallest pack to the largest, and from the lowest quantity up, a
+price that's undercut comes down to the highest price in whole centavos that isn't. So cans at 3,25
+from 12 up bring six-packs to 19,50 from 2 up, and one six-pack stays at 19,80. That's done first for
+the regular prices, as if there were no promotions, and then for each checked day, by adding
+promotions. A price's "was" is what the original file charged for that quantity: the regular price, or
+for a promotion, the highest price on its days.
+
+**A new regular price also affects days that weren't checked.** It has no dates, and on those days it
+can even raise a bill: 19,50 from 2 up takes over from a promotion of 17,40 from 1 up. On checked days
+that's put right by another promotion, so check all the days on which the file will be used.
+
+So that a typo doesn't spread, a whole family is left as it was, for the first of these that applies:
+a pack is doubted, a price would fall from its "was" by more than `--max-cut`, or a pack would be
+doubted at the new prices.
+
+A regular price replaces the line with the same minimum, if there is one. Other new lines go last, and
+every other line is kept byte for byte, at the same number. If NEW already exists or can't be written,
+or the check is incomplete, nothing is written and the exit code is 2.
 
 ## What's proved, and what's tested
 Proved, for every input:

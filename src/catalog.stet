@@ -85,6 +85,8 @@ pub spec fn is_price_of_one(prices: [Price], price: Price) -> Bool {
   }
 }
 
+pub fn Catalog.is_complete(self) -> Bool { @bad_lines.is_empty() and not @products.is_empty() }
+
 pub fn Catalog.regular_prices_for_one(self) -> List<Centavos?> {
   claim result.size == @products.size
   claim every at in 0..@products.size { (result[at] is not none) == @has_price_for_one(at) }

@@ -91,11 +91,15 @@ fn lowered_on(family: [Offer], day: Day) -> List<Offer> {
   var lowered = List<Offer>()
   for own in in_force.chunks_by(offer => offer.product) {
     // An offer that has been lowered can stay among these, since it undercuts nothing more.
-    smaller = (in_force + lowered).filter(offer => offer.units < own[0].units)
+    smaller = smaller_than(own[0], in_force) + smaller_than(own[0], lowered)
     lowered.append(lower_product(own, smaller))
   }
 
   lowered
+}
+
+fn smaller_than(pack: Offer, offers: [Offer]) -> List<Offer> {
+  offers.filter(offer => offer.units < pack.units)
 }
 
 // Goes up through the quantities at which one product's price or its ceiling can change.

@@ -9,6 +9,7 @@ import ./counts
 import ./days { Period }
 import ./records { Positive }
 import ./report
+import ./reprice
 
 // Finds barcode mix-ups, implausible packs and bulk offers that cost more than loose items.
 data Options {
@@ -17,9 +18,16 @@ data Options {
   until: time.Date?,  // the last day to check, if there is one
   max_count: Positive = counts.default_max_count,  // doubt a pack count above N
   packaging: u16 = counts.default_packaging_percent,  // how much packaging may add to a weight
+  reprice: cli.File?,  // write a copy with no dearer bulk offers to NEW, which mustn't exist
+  max_cut: reprice.Percent = reprice.default_max_cut,  // how far --reprice may lower a price
 }
 
-Options is cli.Cli { file as "FILE", packaging as "--packaging PERCENT" }
+Options is cli.Cli {
+  file as "FILE",
+  packaging as "--packaging PERCENT",
+  reprice as "--reprice NEW",
+  max_cut as "--max-cut PERCENT"
+}
 
 // The store's own tomorrow. By a Brazilian store's closing time, the date in UTC has moved on.
 fn tomorrow() -> days.Day {
@@ -54,15 +62,41 @@ fn main() -> u8 {
     return cli.report(cli.invalid("packcheck", "--until is before the first day to check"))
   }
 
+  if options.reprice is some(new) {
+    refuse_existing(new.path()) catch e {
+      return io.report(2, "packcheck: nothing was written: {e}")
+    }
+  }
+
   file = io.reader_or_stdin(options.file.path()).read_all() catch e {
     return io.report(2, "packcheck: {e}")
   }
 
   limits = counts.Limits { max_count: options.max_count, packaging_percent: options.packaging }
-  checked = report.check(catalog.parse(file), limits, Period { first, last })
-  io.with_stdout(add => add(checked.text)) catch e {
+  window = Period { first, last }
+  var parsed = catalog.parse(file), changes = ""
+  if options.reprice is some(new) and parsed.is_complete() {
+    repriced = reprice.run(file, parsed, limits, window, options.max_cut)
+    io.save_new(new.path(), repriced.file.bytes) catch e {
+      return io.report(2, "packcheck: nothing was written: {e}")
+    }
+
+    changes = report.changes(repriced)
+    parsed = repriced.catalog
+  }
+
+  checked = report.check(parsed, limits, window)
+  io.with_stdout(add => add(changes + checked.text)) catch e {
     return io.report(2, "packcheck: the report is incomplete: {e}")
   }
 
+  if options.reprice is not none and checked.verdict == :incomplete {
+    return io.report(2, "packcheck: nothing was written, since the check is incomplete")
+  }
+
   checked.verdict.exit_code
+}
+
+fn refuse_existing(path: Path) {
+  if io.exists(path) { fail io.error(path, :exists) }
 }

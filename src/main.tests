@@ -1,6 +1,6 @@
 // These tests run the real main on a simulated machine.
 import tasks
-import server/scenarios { CommandResult, run_command, start_command }
+import server/scenarios { CommandResult, read_file, run_command, start_command, write_file }
 
 fn with_tool(scene: fn()) {
   scenarios.run(main, autostart: false, files: [("rice.txt", "single;RICE;Arroz\n")], scene)
@@ -269,4 +269,259 @@ test "a UPC-E is still a bad barcode, but the advice is its 12-digit form" with 
 
     """
   expect_problems("--from 2027-01-08", input, stdout)
+}
+
+// Runs the tool on store.txt, which has to be left as it was, and returns the new file's text.
+fn expect_repriced(options: Str, store: Str, expected: CommandResult) -> Text? {
+  write_file("store.txt", store)
+  expect run_command("store.txt --reprice new.txt --from 2027-01-08 {options}".trim()) == expected
+  expect read_file("store.txt") == store
+  read_file("new.txt")
+}
+
+test "--reprice writes a corrected copy, and never overwrites a file" with scenarios {
+  store = """
+    single;LATA;Lata;
+    pack;FARDO;Fardo;;6;LATA
+    pack;CAIXA;Caixa;;4;FARDO
+    price;LATA;1;3,49
+    price;LATA;12;3,25
+    price;FARDO;1;19,80
+    price;CAIXA;1;79,00
+
+    """
+  stdout = """
+    New prices (2)
+      line 7: CAIXA (Caixa) at R$ 78,00 buying 1 or more (was R$ 79,00)
+      line 8: FARDO (Fardo) at R$ 19,50 buying 2 or more (was R$ 19,80)
+
+    Checked 3 products, at the prices in force from 2027-01-08 on: 0 problems.
+
+    """
+  with_tool(() => {
+    expect expect_repriced("", store, CommandResult { stdout })
+      == store.replace("79,00", "78,00") + "price;FARDO;2;19,50\n"
+    expect run_command("{each("new.txt", "store.txt", "-")} --reprice store.txt --from 2027-01-08")
+      == CommandResult {
+        exit_code: 2,
+        stderr: "packcheck: nothing was written: \"store.txt\": it already exists\n",
+      }
+
+    expect read_file("store.txt") == store
+  })
+}
+
+test "each size is repriced from the new price of the one below it" with scenarios {
+  input = """
+    single;SUCO;Suco;
+    pack;P4;Suco com 4;;4;SUCO
+    pack;P7;Suco com 7;;7;SUCO
+    pack;P70;Suco com 70;;10;P7
+    price;P70;1;174,82
+    price;P7;1;17,60
+    price;P4;1;9,99
+    price;SUCO;1;2,60
+    price;SUCO;3;2,70
+    """
+  stdout = """
+    New prices (3)
+      line 5: P70 (Suco com 70) at R$ 174,80 buying 1 or more (was R$ 174,82)
+      line 6: P7 (Suco com 7) at R$ 17,48 buying 1 or more (was R$ 17,60)
+      line 9: SUCO (Suco) at R$ 2,60 buying 3 or more (was R$ 2,70)
+
+    Checked 4 products, at the prices in force from 2027-01-08 on: 0 problems.
+
+    """
+  with_tool(() => {
+    expect run_command("- --reprice new.txt --from 2027-01-08", input) == CommandResult { stdout }
+    expect read_file("new.txt")
+      == input.replace("174,82", "174,80").replace("17,60", "17,48").replace("2,70", "2,60\n")
+  })
+}
+
+test "promotions are added for the checked days" with scenarios {
+  store = """
+    single;LATA;Lata;
+    pack;FARDO;Fardo;;6;LATA
+    pack;CAIXA;Caixa;;4;FARDO
+    price;LATA;1;3,49
+    price;LATA;12;3,25
+    price;FARDO;1;19,80
+    price;CAIXA;1;76,80
+    promo;LATA;1;2,99;2027-01-05;2027-01-10
+    promo;LATA;1;2,99;2027-01-11;2027-01-12
+    promo;CAIXA;1;74,00;2027-01-08;2027-01-09
+    promo;FARDO;1;17,40;2027-01-20;2027-01-31
+
+    """
+  stdout = """
+    New prices (7)
+      line 12: LATA (Lata) at R$ 2,99 buying 12 or more (was R$ 3,25) from 2027-01-08 to 2027-01-12
+      line 13: FARDO (Fardo) at R$ 19,50 buying 2 or more (was R$ 19,80)
+      line 14: FARDO (Fardo) at R$ 17,94 buying 1 or more (was R$ 19,80) from 2027-01-08 to 2027-01-12
+      line 15: FARDO (Fardo) at R$ 17,94 buying 2 or more (was R$ 19,80) from 2027-01-08 to 2027-01-12
+      line 16: FARDO (Fardo) at R$ 17,40 buying 2 or more (was R$ 17,40) on 2027-01-20
+      line 17: CAIXA (Caixa) at R$ 71,76 buying 1 or more (was R$ 76,80) from 2027-01-08 to 2027-01-12
+      line 18: CAIXA (Caixa) at R$ 69,60 buying 1 or more (was R$ 76,80) on 2027-01-20
+
+    Checked 3 products, at the prices in force from 2027-01-08 to 2027-01-20: 0 problems.
+
+    """
+  added = """
+    promo;LATA;12;2,99;2027-01-08;2027-01-12
+    price;FARDO;2;19,50
+    promo;FARDO;1;17,94;2027-01-08;2027-01-12
+    promo;FARDO;2;17,94;2027-01-08;2027-01-12
+    promo;FARDO;2;17,40;2027-01-20;2027-01-20
+    promo;CAIXA;1;71,76;2027-01-08;2027-01-12
+    promo;CAIXA;1;69,60;2027-01-20;2027-01-20
+
+    """
+  with_tool(() => {
+    expect expect_repriced("--until 2027-01-20", store, CommandResult { stdout }) == store + added
+  })
+}
+
+const suspect_store = """
+  single;OLEO;Óleo;850
+  pack;OLEO-CX;Caixa de óleo;17400;12;OLEO
+  price;OLEO;1;7,00
+  price;OLEO-CX;1;90,00
+  single;SAL;Sal;
+  pack;SAL-FD;Fardo de sal;;10;SAL
+  price;SAL;1;1,40
+  price;SAL-FD;1;20,00
+  price;SAL-FD;5;20,01
+  single;BALA;Bala;
+  pack;BALA-3;Bala com 3;;3;BALA
+  price;BALA;1;3,00
+  price;BALA-3;1;3,60
+  promo;BALA;1;1,00;2027-01-09;2027-01-09
+  single;CAFE;Café;
+  pack;CAFE-CX;Caixa de café;;10;CAFE
+  price;CAFE;1;14,00
+  price;CAFE-CX;1;200,00
+
+  """
+
+test "a family is left alone for the first reason that applies" with scenarios {
+  stdout = """
+    New prices (1)
+      line 18: CAFE-CX (Caixa de café) at R$ 140,00 buying 1 or more (was R$ 200,00)
+
+    Not repriced (3)
+      line 1: OLEO (Óleo) and its packs: a pack is doubted
+      line 5: SAL (Sal) and its packs: a price would fall by over 30%
+      line 10: BALA (Bala) and its packs: a pack would be doubted
+
+    Implausible pack counts (1)
+      line 2: OLEO-CX (Caixa de óleo) weighs 17400 g, but 12 x OLEO weigh 10200 g
+
+    Bulk offers dearer than loose items (4)
+      line 4: OLEO-CX (Caixa de óleo) at R$ 90,00 for 12 units
+        buying 1 or more costs R$ 7,50 a unit, against R$ 7,00 in 1 x OLEO (line 3)
+          from 2027-01-08 on
+      line 8: SAL-FD (Fardo de sal) at R$ 20,00 for 10 units
+        buying 1 to 4 costs R$ 2,00 a unit, against R$ 1,40 in 1 x SAL (line 7)
+          from 2027-01-08 on
+      line 9: SAL-FD (Fardo de sal) at R$ 20,01 for 10 units
+        buying 5 or more costs R$ 2,00... a unit, against R$ 1,40 in 1 x SAL (line 7)
+          from 2027-01-08 on
+        buying 5 or more costs R$ 2,001 a unit, against R$ 2,00 in 1 x SAL-FD (line 8)
+          from 2027-01-08 on
+      line 13: BALA-3 (Bala com 3) at R$ 3,60 for 3 units
+        buying 1 or more costs R$ 1,20 a unit, against R$ 1,00 in 1 x BALA (line 14)
+          on 2027-01-09
+
+    Checked 8 products, at the prices in force from 2027-01-08 on: 5 problems.
+
+    """
+  with_tool(() => {
+    expect expect_repriced("", suspect_store, CommandResult { exit_code: 1, stdout })
+      == suspect_store.replace("200,00", "140,00")
+  })
+}
+
+test "--max-cut sets how far a price may fall, from 0 to 100" with scenarios {
+  stdout = """
+    New prices (3)
+      line 8: SAL-FD (Fardo de sal) at R$ 14,00 buying 1 or more (was R$ 20,00)
+      line 9: SAL-FD (Fardo de sal) at R$ 14,00 buying 5 or more (was R$ 20,01)
+      line 18: CAFE-CX (Caixa de café) at R$ 140,00 buying 1 or more (was R$ 200,00)
+
+    Not repriced (2)
+      line 1: OLEO (Óleo) and its packs: a pack is doubted
+      line 10: BALA (Bala) and its packs: a pack would be doubted
+
+    Implausible pack counts (1)
+      line 2: OLEO-CX (Caixa de óleo) weighs 17400 g, but 12 x OLEO weigh 10200 g
+
+    Bulk offers dearer than loose items (2)
+      line 4: OLEO-CX (Caixa de óleo) at R$ 90,00 for 12 units
+        buying 1 or more costs R$ 7,50 a unit, against R$ 7,00 in 1 x OLEO (line 3)
+          from 2027-01-08 on
+      line 13: BALA-3 (Bala com 3) at R$ 3,60 for 3 units
+        buying 1 or more costs R$ 1,20 a unit, against R$ 1,00 in 1 x BALA (line 14)
+          on 2027-01-09
+
+    Checked 8 products, at the prices in force from 2027-01-08 on: 3 problems.
+
+    """
+  with_tool(() => {
+    _ = expect_repriced("--max-cut 31", suspect_store, CommandResult { exit_code: 1, stdout })
+    expect run_command("store.txt --reprice a --max-cut 0").stdout.contains("fall by over 0%")
+    expect run_command("store.txt --reprice b --max-cut 100").exit_code == 1
+    expect run_command("store.txt --reprice c --max-cut={each("101", "-1")}").exit_code == 2
+    expect read_file("c") is none
+  })
+}
+
+const incomplete = "packcheck: nothing was written, since the check is incomplete\n"
+
+test "an incomplete check gets the usual report, and nothing is written" with scenarios {
+  store = """
+    single;LATA;Lata;
+    pack;FARDO;Fardo;;6;LATA
+    price;LATA;1;3,00
+    price;FARDO;1;19,80
+    price;LTA;6;2,90
+
+    """
+  stdout = """
+    Lines that were left out (1)
+      line 5: no single or pack has the code LTA
+
+    Bulk offers dearer than loose items (1)
+      line 4: FARDO (Fardo) at R$ 19,80 for 6 units
+        buying 1 or more costs R$ 3,30 a unit, against R$ 3,00 in 1 x LATA (line 3)
+          from 2027-01-08 on
+
+    Checked 2 products, at the prices in force from 2027-01-08 on: 2 problems.
+
+    """
+  with_tool(() => {
+    result = CommandResult { exit_code: 2, stdout, stderr: incomplete }
+    expect expect_repriced("", store, result) is none
+    empty = CommandResult {
+      ..result,
+      stdout: "The file has no products, so nothing was checked.\n",
+    }
+
+    expect expect_repriced("", "", empty) is none
+  })
+}
+
+test "a file with no dearer offer on the checked days is copied exactly" with scenarios {
+  store = """
+    single;LATA;Lata;
+    pack;FARDO;Fardo;;6;LATA
+    price;LATA;1;3,00
+    price;FARDO;1;19,80
+    promo;FARDO;1;18,00;2027-01-01;2027-01-31
+
+    """
+  stdout = "Checked 2 products, at the prices in force from 2027-01-08 to 2027-01-31: 0 problems.\n"
+  with_tool(() => {
+    expect expect_repriced("--until 2027-01-31", store, CommandResult { stdout }) == store
+  })
 }

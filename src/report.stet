@@ -8,6 +8,7 @@ import ./days { Period }
 import ./money { UnitPrice }
 import ./nesting
 import ./packs { Reduction }
+import ./reprice { Repriced }
 import ./schedule { Dated }
 import ./till
 
@@ -92,7 +93,7 @@ pub fn check(catalog: Catalog, limits: counts.Limits, window: Period) -> Report 
   ]
 
   problem_count = sections.sum(section => section.findings.size)
-  verdict: Verdict = if not catalog.bad_lines.is_empty() or catalog.products.is_empty() {
+  verdict: Verdict = if not catalog.is_complete() {
     :incomplete
   } else if problem_count > 0 {
     :has_problems
@@ -101,6 +102,14 @@ pub fn check(catalog: Catalog, limits: counts.Limits, window: Period) -> Report 
   }
 
   Report { text: render(sections) + summary(catalog, window, problem_count), verdict }
+}
+
+// The sections that go before the report on a repriced file. They don't count as problems.
+pub fn changes(repriced: Repriced) -> Text {
+  render([
+    Section { title: "New prices", findings: new_prices(repriced) },
+    Section { title: "Not repriced", findings: families_left_alone(repriced) },
+  ])
 }
 
 fn render(sections: [Section]) -> Text {
@@ -268,6 +277,29 @@ fn comparison(products: [Product], dated: Dated) -> List<Text> {
     "buying {quantities} costs {dearer} a unit, against {cheaper} in {alternative}",
     "  " + dated.periods.map(period => period.describe()).join(", and "),
   ]
+}
+
+fn new_prices(repriced: Repriced) -> List<Finding> {
+  repriced.file.changes.map(change => {
+    terms = change.cut.terms
+    product = label(repriced.catalog.products[change.cut.product])
+    price = "{money.format(terms.centavos)} buying {terms.minimum} or more"
+    was = money.format(change.cut.was)
+    dates = if terms.promotion is some(period) { " {period.describe()}" } else { "" }
+    Finding { headline: "line {change.line}: {product} at {price} (was {was}){dates}" }
+  })
+}
+
+fn families_left_alone(repriced: Repriced) -> List<Finding> {
+  repriced.left_alone.map(family => {
+    reason: Text = match family.reason {
+      :is_doubted => "a pack is doubted"
+      :falls_by_over(percent) => "a price would fall by over {percent}%"
+      :would_be_doubted => "a pack would be doubted"
+    }
+
+    about(repriced.catalog.products[family.single], "and its packs: {reason}")
+  })
 }
 
 fn about(product: Product, problem: Str) -> Finding {
