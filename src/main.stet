@@ -77,8 +77,8 @@ fn main() -> u8 {
   var parsed = catalog.parse(file), changes = ""
   if options.reprice is some(new) and parsed.is_complete() {
     repriced = reprice.run(file, parsed, limits, window, options.max_cut)
-    io.save_new(new.path(), repriced.file.bytes) catch e {
-      return io.report(2, "packcheck: nothing was written: {e}")
+    save(new.path(), repriced.file.bytes) catch e {
+      return io.report(2, "packcheck: can't write the new file: {e}")
     }
 
     changes = report.changes(repriced)
@@ -99,4 +99,15 @@ fn main() -> u8 {
 
 fn refuse_existing(path: Path) {
   if io.exists(path) { fail io.error(path, :exists) }
+}
+
+fn save(path: Path, bytes: [u8]) {
+  io.save_new(path, bytes) catch e {
+    // The disk may fail after the file has its name. Any other file there isn't ours to remove.
+    if e.reason is :other and io.exists(path) and io.read(path) == bytes {
+      io.remove(path, durable: false)
+    }
+
+    fail e
+  }
 }

@@ -525,3 +525,35 @@ test "a file with no dearer offer on the checked days is copied exactly" with sc
     expect expect_repriced("--until 2027-01-31", store, CommandResult { stdout }) == store
   })
 }
+
+const dearer_store = "single;A;Sal\nprice;A;1;3\nprice;A;6;3,10\n"
+
+fn files_on_disk() -> List<Text> {
+  var names = List<Text>()
+  scenarios.main_host().edit_disk(disk => { names = disk.files.keys() })
+  names.sorted()
+}
+
+test "a file that can't be written is named, and nothing is left of it" with scenarios {
+  with_tool(() => {
+    before = files_on_disk()
+    scenarios.set_disk_fault(each(:full, :error, :error_after(1)))
+    result = run_command("- --reprice new.txt", input: dearer_store)
+    expect result.exit_code == 2 and result.stdout == "" and result.stderr.contains("new.txt")
+    expect files_on_disk() == before
+  })
+}
+
+test "of two runs that write the same file, one is refused" with scenarios {
+  with_tool(() => {
+    write_file("store.txt", dearer_store)
+    scenarios.check_concurrent("store.txt --reprice new.txt", "rice.txt --reprice new.txt")
+  })
+}
+
+test "a kill or a power cut leaves all of the new file or none" with scenarios {
+  with_tool(() => {
+    write_file("store.txt", dearer_store)
+    scenarios.check_all_or_nothing("store.txt --reprice new.txt")
+  })
+}
