@@ -1,4 +1,5 @@
 // Chooses the families to reprice, and makes the new file.
+import ./audit
 import ./catalog { Catalog, Price }
 import ./counts { Limits }
 import ./cuts { Cut }
@@ -26,6 +27,7 @@ pub data Repriced {
 
 data Plan { cuts: List<Cut>, left_alone: List<LeftAlone> }
 
+// `original` is the file's catalog, which has to be complete.
 pub fn run(
   file: [u8],
   original: Catalog,
@@ -33,9 +35,23 @@ pub fn run(
   window: Period,
   max_cut: Percent,
 ) -> Repriced {
+  claim result.catalog == catalog.parse(result.file.bytes)
+  claim result.passes_audit(original, window)
+
   chosen = plan(original, limits, window, max_cut)
   new = rewrite.with_cuts(file, original.products, chosen.cuts)
-  Repriced { catalog: catalog.parse(new.bytes), file: new, left_alone: chosen.left_alone }
+  repriced = Repriced {
+    catalog: catalog.parse(new.bytes),
+    file: new,
+    left_alone: chosen.left_alone,
+  }
+
+  if not repriced.passes_audit(original, window) { panic("the new prices failed their audit") }
+  repriced
+}
+
+fn Repriced.passes_audit(self, original: Catalog, window: Period) -> Bool {
+  audit.passes(original, @catalog, window, Set.of(@left_alone.map(family => family.single)))
 }
 
 fn plan(original: Catalog, limits: Limits, window: Period, max_cut: Percent) -> Plan {

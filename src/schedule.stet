@@ -245,10 +245,24 @@ fn stretch_from(offers: [Offer], rest: Period) -> Stretch {
   Stretch { period, overcharges: found }
 }
 
+// The same offers apply on each of its days.
+pub spec fn is_steady(offers: [Offer], period: Period) -> Bool {
+  every offer in offers {
+    every day in period.first..=period.last {
+      till.is_open(offer, day) == till.is_open(offer, period.first)
+    }
+  }
+}
+
 // Splits the window wherever a promotion starts or ends, and returns the parts in order.
 pub fn steady_periods(offers: [Offer], window: Period) -> List<Period> {
+  claim every day in window.first..=window.last { is_among(day, result) }
+  claim every period in result { is_steady(offers, period) }
+
   var periods = List<Period>(), first = window.first
   loop {
+    invariant every day in window.first..first { is_among(day, periods) }
+
     last = last_unchanged_day(offers, Period { first, last: window.last })
     periods.push(Period { first, last })
     if last == window.last { return periods }

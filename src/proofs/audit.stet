@@ -1,0 +1,44 @@
+// The lemmas that the claims of audit.stet use.
+part of audit
+
+proof fn a_product_stands_alone(
+  before: [Offer],
+  after: [Offer],
+  product: Int,
+  earlier: [Offer],
+  later: [Offer],
+  window: Period,
+) {
+  require earlier == before.filter(offer => offer.product == product)
+  require later == after.filter(offer => offer.product == product)
+  require are_honored(earlier, later, window)
+  claim every was in before {
+    if was.product == product { is_always_honored(was, before, after, window) }
+  } by {
+    prove earlier.has(was)
+    prove every day in window.first..=window.last { is_honored(was, before, after, day) } by {
+      prove is_honored(was, earlier, later, day)
+      other_products_make_no_difference(was, before, after, earlier, later, day)
+    }
+  }
+}
+
+proof fn other_products_make_no_difference(
+  was: Offer,
+  before: [Offer],
+  after: [Offer],
+  earlier: [Offer],
+  later: [Offer],
+  day: Int,
+) {
+  require every offer: Offer {
+    earlier.has(offer) == (before.has(offer) and offer.product == was.product)
+  }
+
+  require every offer: Offer {
+    later.has(offer) == (after.has(offer) and offer.product == was.product)
+  }
+
+  require is_honored(was, earlier, later, day)
+  claim is_honored(was, before, after, day)
+}
