@@ -36,18 +36,48 @@ fn tomorrow() -> days.Day {
 }
 
 fn main() -> u8 {
-  // Past the options, the exit code is 2 unless the file was read to its end and its report was
-  // printed in full. Then it's the report's verdict.
+  // Past the options, the exit code is 2 unless the file was read to its end and a report was
+  // printed in full. Then it's the report's verdict. With --reprice, that's the report on the new
+  // file, which has been saved, and the changes come before it.
   claim result == 2 or cli.report called or any report.check(parsed, _, _) returned checked {
-    result == checked.verdict.exit_code
-      and io.printed() == checked.text.bytes
-      and any io.Reader.read_all returned bytes { parsed == catalog.parse(bytes) }
+    result == checked.verdict.exit_code and any cli.read<Options>(_, _, _, _, _) returned options {
+      if options.reprice is none {
+        io.printed() == checked.text.bytes
+          and any io.Reader.read_all returned bytes { parsed == catalog.parse(bytes) }
+      } else {
+        any reprice.run(_, _, _, _, _) returned repriced {
+          parsed == repriced.catalog
+            and any save(_, bytes) returned _ { bytes == repriced.file.bytes }
+            and any report.changes(shown) returned changes {
+              shown == repriced and io.printed() == changes.bytes + checked.text.bytes
+            }
+        }
+      }
+    }
   }
 
-  // A file that was read is always reported on, and only a failure to print overrides the verdict.
-  claim after io.Reader.read_all(_, _) returned _ { io.with_stdout called }
+  // A file that was read is always reported on, unless its copy can't be saved, and only a failure
+  // to print overrides the verdict.
+  claim after io.Reader.read_all(_, _) returned _ { io.with_stdout called or save failed }
+  claim if save failed { result == 2 and io.with_stdout never called }
   claim not (io.with_stdout returned _)
     or any report.check(_, _, _) returned checked { result == checked.verdict.exit_code }
+
+  // All that's ever written is the audited copy of a complete file, where --reprice says.
+  claim never uses files except [files.read, save]
+  claim before save(path, saved) {
+    any cli.read<Options>(_, _, _, _, _) returned options {
+      options.reprice is some(new) and path == new.path()
+    }
+      and any reprice.run(file, original, _, _, _) returned repriced {
+        saved == repriced.file.bytes
+          and original.bad_lines.size == 0
+          and original.products.size > 0
+          and any io.Reader.read_all returned bytes {
+            file == bytes and original == catalog.parse(bytes)
+          }
+      }
+  }
 
   // It never stops short of a whole report without saying why.
   claim io.with_stdout returned _ or cli.report called or io.report called
@@ -102,6 +132,16 @@ fn refuse_existing(path: Path) {
 }
 
 fn save(path: Path, bytes: [u8]) {
+  // Nothing is overwritten, and a file is only removed if it's what a failed save left.
+  claim never uses files except [files.read, io.save_new, io.remove]
+  claim if succeeds {
+    any io.save_new(to, saved, _) returned _ { to == path and saved == bytes }
+  }
+
+  claim before io.remove(removed, _) {
+    removed == path and io.save_new failed and any io.read(_, _) returned found { found == bytes }
+  }
+
   io.save_new(path, bytes) catch e {
     // The disk may fail after the file has its name. Any other file there isn't ours to remove.
     if e.reason is :other and io.exists(path) and io.read(path) == bytes {
