@@ -60,3 +60,23 @@ test "a family that's left alone doesn't hold up another" {
   expect new.left_alone == [LeftAlone { single: 0, reason: :falls_by_over(30) }]
   expect new.new_prices() == [200]
 }
+
+const example: [u8] = embed "../examples/store.txt"
+
+// The audit would panic if a new line didn't read back as it was meant.
+test "any bytes in a code are written so that they read back" (code: List<u8>, name: List<u8>) {
+  cell = concat([each("", "\""), "X", code, each("", "\"")])
+  file = concat(["single;", cell, ";x", name, "\nprice;", cell, ";1;3\nprice;", cell, ";2;4"])
+  parsed = catalog.parse(file)
+  if not parsed.is_complete() { return }
+  limits = Limits { max_count: 1000, packaging_percent: 25 }
+  expect run(file, parsed, limits, Period { first: 0, last: 0 }, 30).new_prices() == [300]
+}
+
+test "repricing a repriced file changes nothing more" {
+  limits = Limits { max_count: 1000, packaging_percent: 25 }
+  window = Period { first: 0, last: days.end_of_time }
+  once = run(example, catalog.parse(example), limits, window, 30)
+  expect once.new_prices() == [299, 1950, 1740, 6960]
+  expect run(once.file.bytes, once.catalog, limits, window, 30).file.bytes == once.file.bytes
+}

@@ -57,3 +57,34 @@ awk 'BEGIN {
   }
 }' > large
 expect_summary 200,000 '300,001 problems'
+
+# Reprices the file named large, and expects this many new prices, and no problems after them.
+expect_repriced() {
+  rm -f new
+  "$PROGRAM" large --from 2027-01-08 --reprice new > out
+  if [ "$(head -n 1 out)" != "New prices ($1)" ]; then
+    echo "expected $1 new prices, but got: $(head -n 1 out)"
+    exit 1
+  fi
+
+  "$PROGRAM" new --from 2027-01-08 > again
+  tail -n 1 out | cmp - again
+}
+
+# 300,000 products, and every family needs two regular prices and four promotions.
+awk 'BEGIN {
+  for (i = 0; i < 100000; i++) {
+    printf "single;S%d;Lata;370\npack;P%d;Fardo;2240;6;S%d\npack;C%d;Caixa;9100;4;P%d\n", i, i, i, i, i
+    printf "price;S%d;1;3,49\nprice;S%d;12;3,25\nprice;P%d;1;19,80\nprice;C%d;1;79\n", i, i, i, i
+    printf "promo;S%d;1;2,99;2027-01-10;2027-01-20\npromo;C%d;1;70;2027-01-15;2027-01-25\n", i, i
+  }
+}' > large
+expect_repriced 600,000
+
+# One product whose promotion changes on most days for ten years.
+awk 'BEGIN {
+  print "single;S;Lata\npack;P;Fardo;;6;S\nprice;S;1;3,49\nprice;P;1;19,80"
+  for (year = 2028; year < 2038; year++) for (month = 1; month <= 12; month++) for (day = 1; day <= 28; day++)
+    printf "promo;S;1;2,%d;%d-%02d-%02d;%d-%02d-%02d\n", 60 + day, year, month, day, year, month, day
+}' > large
+expect_repriced 3,360

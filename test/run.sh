@@ -31,3 +31,17 @@ expect_text out usage
 printf 'single;CAN;Lata\npack;SIX;Fardo;;6;CAN\nprice;CAN;1;3,49\nprice;SIX;1;20,95\n' > dearer.txt
 expect_exit 1 "$PROGRAM" - < dearer.txt
 expect_text out 'costs R$ 3,491... a unit, against R$ 3,49 in 1 x CAN'
+
+expect_exit 0 "$PROGRAM" dearer.txt --reprice fair.txt
+expect_text fair.txt 'price;SIX;1;20,94'
+
+# A link counts as a file that exists, even if it leads nowhere.
+ln -s nowhere link
+for new in fair.txt link missing/new.txt; do
+  expect_exit 2 "$PROGRAM" rice.txt --reprice "$new"
+  expect_text err "$new"
+  test ! -s out
+done
+
+test ! -e nowhere
+expect_text fair.txt 'price;SIX;1;20,94'
