@@ -128,7 +128,14 @@ Proved, for every input:
   doubts.
 - **The exit code.** Once the options are accepted, it's 2 unless the file was read to its end and the
   whole report on it was printed. Then it's the code of that report's verdict. A closed output pipe, as
-  with `| head`, ends the run early with 141.
+  with `| head`, ends the run early with 141. With `--reprice`, that report is on the new file, and the
+  code is 2, with no report, if the file can't be saved.
+- **What's written.** Nothing is written without `--reprice`, or if the check is incomplete. The only
+  thing written is the new file, by a call that refuses a name that's taken. It's only removed again if
+  that call failed and the file there holds just the new bytes.
+- **Repricing's arithmetic.** The limit that one looser price puts on a pack is the highest price in
+  whole centavos that it doesn't undercut, from the first quantity that earns it. The test of a cut
+  against `--max-cut` is exact. Choosing the new prices from those limits is only tested.
 
 The proofs start from the records that the line reader gives, and stop at what's found, before that's
 put into words. They're about runs that finish, and don't show that it can't crash or hang. They take
@@ -145,12 +152,26 @@ Only tested:
 - The report's text. The lines, quantities and dates that it prints for dearer offers are read back
   and compared with a plain model that tries each quantity on each day. Unit prices are tried on
   generated amounts, and the rest on examples.
+- The new prices, their "was", which families are left alone and why, and the order and wording of the
+  changes. Those are compared with a plain model that takes off a centavo at a time.
+- That other lines are kept byte for byte, how new lines are spelled and ended, and that a failing disk,
+  a kill or a power cut leaves no partial file at NEW. A kill can leave a hidden temporary file beside it.
 - The options, the default first day, and which number each verdict exits with.
 
-Checked at run time: a unit price that's printed as dearer than another really is.
+Checked at run time:
+- A unit price that's printed as dearer than another really is.
+- On the checked days, a repriced file has no dearer bulk offer outside the families under "Not
+  repriced", and no quantity of a priceable product costs more than before or loses its price. The new
+  bytes are read back and audited on every run, before they're saved. The audit is proved to pass only
+  if both rules hold, and otherwise the run stops with 101 and writes nothing. That the new prices
+  always pass is only tested.
 
 A file of a million lines, with 300,000 products, takes about 1.5 seconds and 300 MB. For one single
 and its packs, the time grows with the square of the number of prices that apply at once, times the
 number of days on which they change. So 10,000 one-day promotions take under a second, but 2,000 on a
 product that also has 2,000 quantity prices take about 40 seconds. Doubting a price opens its pack
 layer by layer, so 3,000 promotions on a pack that's nested 200,000 deep take about 5 seconds.
+
+Repricing 300,000 products, with 600,000 new prices, takes about 3 seconds and 600 MB. The same square
+applies to the new file's prices: a family that needs 1,000 new promotions on each of 500 days takes
+about 11 seconds.
