@@ -15,9 +15,7 @@ proof fn a_product_stands_alone(
   claim every was in before {
     if was.product == product { is_always_honored(was, before, after, window) }
   } by {
-    prove earlier.has(was)
     prove every day in window.first..=window.last { is_honored(was, before, after, day) } by {
-      prove is_honored(was, earlier, later, day)
       other_products_make_no_difference(was, before, after, earlier, later, day)
     }
   }
