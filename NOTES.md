@@ -1,7 +1,12 @@
 # Notes
 
 ## Open questions for the owner
-None.
+**Is it right that `--nines` only moves prices down?** The ticket asks for the nearest price that ends
+in 9, and for one that ends in 5, 6, 7 or 8 that's the one above. But a new price is already the highest
+that isn't undercut. Cans at 3,26 bring a six-pack to 19,56, and at 19,59 it's dearer than six cans
+again, against rule 11. If it was 19,58, it has also gone up, against rule 12. So those prices take the
+9 below, here 19,49, which gives away 10 centavos more than the nearest would. That goes too for a
+regular price that promotions hide on every checked day, which would be a dearer offer once they end.
 
 ## Rules that must always hold
 1. A bulk offer is listed when it costs more per unit than a looser way to buy the same goods, and
@@ -24,6 +29,7 @@ None.
 12. On a checked day, no quantity of any product costs more in a repriced file than before, or loses
     its price.
 13. Nothing is ever overwritten. Nothing is written without `--reprice`, or if the check is incomplete.
+14. With `--nines`, every new price of R$ 0,09 or more ends in 9.
 
 ## Other rules
 - The owner has accepted what README.md gives as the file's layout and the till's rule, and that a loose
@@ -68,6 +74,11 @@ None.
   regular price that a promotion hides on every checked day is lowered along with the rest.
 - `--max-cut` is a whole number, and a cut of exactly that much is allowed. It does nothing without
   `--reprice`.
+- With `--nines`, each new price is moved as it's set, to the highest that ends in 9 and isn't above it.
+  One below R$ 0,09 isn't moved. Higher quantities, larger packs, promotions, `--max-cut`, doubts and
+  the sharing of a line by consecutive days all go by the moved price.
+- A promotion that's only added to keep an old one's price at a higher quantity is a new price too, so
+  `--nines` makes it 17,39 where the old one is 17,40.
 - If NEW already exists, that's said before the product file is read, so there's no report even if the
   check would be incomplete. If NEW was written and then the report can't be printed, NEW stays.
 - A replaced line keeps any byte-order mark that it began with. A last line with no ending gets one if
