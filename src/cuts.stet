@@ -17,12 +17,32 @@ pub data Cut {
 // From this quantity up, a product is undercut at any price above `centavos`.
 data Ceiling { quantity: Positive, centavos: Centavos }
 
+// What a new price may end in.
+pub type Ending = any_digit | nine
+
+pub spec fn has_ending(centavos: Int, ending: Ending) -> Bool {
+  ending == :any_digit or centavos < 9 or centavos % 10 == 9
+}
+
+// Returns the highest price with this ending that's within the ceiling. The next one up may be
+// nearer, but it would be undercut.
+fn highest_within(ceiling: Centavos, ending: Ending) -> Centavos {
+  claim never panics
+  claim has_ending(result, ending)
+  claim every price in result + 1..=ceiling { not has_ending(price, ending) }
+
+  // It's never a dearer offer, and never gives away more than 9 centavos.
+  claim ceiling - 9 <= result <= ceiling
+
+  if ending == :any_digit or ceiling < 9 { ceiling } else { ceiling - (ceiling - 9) % 10 }
+}
+
 // Returns the new regular prices, and then the promotions that the window's days still need.
-pub fn for_family(family: [Offer], window: Period) -> List<Cut> {
+pub fn for_family(family: [Offer], window: Period, ending: Ending) -> List<Cut> {
   regular = family.filter(offer => offer.promotion is none)
-  lowered = lowered_on(regular, window.first)
+  lowered = lowered_on(regular, window.first, ending)
   kept = family.filter(offer => not lowered.any(other => takes_line_of(other, offer)))
-  regular_cuts(regular, lowered, window.first) + promotions(family, kept + lowered, window)
+  regular_cuts(regular, lowered, window.first) + promotions(family, kept + lowered, window, ending)
 }
 
 fn takes_line_of(lowered: Offer, offer: Offer) -> Bool {
@@ -43,10 +63,10 @@ fn regular_cuts(regular: [Offer], lowered: [Offer], day: Day) -> List<Cut> {
 }
 
 // `repriced` has the new regular prices, and the original promotions.
-fn promotions(original: [Offer], repriced: [Offer], window: Period) -> List<Cut> {
+fn promotions(original: [Offer], repriced: [Offer], window: Period, ending: Ending) -> List<Cut> {
   var by_price = Map<(Size, Positive, Centavos), List<Cut>>()
   for period in schedule.steady_periods(original, window) {
-    lowered = lowered_on(repriced, period.first)
+    lowered = lowered_on(repriced, period.first, ending)
     if lowered.is_empty() { continue }
     tiers = till.tiers(original, period.first)
     for offer in lowered {
@@ -84,7 +104,7 @@ fn charged(tiers: [till.Tier], lowered: Offer) -> Offer {
 
 // Returns the lower prices that are needed on one day, from the smallest pack to the largest. Each
 // is the offer that it takes over from, with a new minimum and price.
-fn lowered_on(family: [Offer], day: Day) -> List<Offer> {
+fn lowered_on(family: [Offer], day: Day, ending: Ending) -> List<Offer> {
   in_force =
     till.tiers(family, day).map(tier => tier.offer).sorted_by(offer => (offer.units, offer.product))
 
@@ -92,7 +112,7 @@ fn lowered_on(family: [Offer], day: Day) -> List<Offer> {
   for own in in_force.chunks_by(offer => offer.product) {
     // An offer that has been lowered can stay among these, since it undercuts nothing more.
     smaller = smaller_than(own[0], in_force) + smaller_than(own[0], lowered)
-    lowered.append(lower_product(own, smaller))
+    lowered.append(lower_product(own, smaller, ending))
   }
 
   lowered
@@ -103,7 +123,7 @@ fn smaller_than(pack: Offer, offers: [Offer]) -> List<Offer> {
 }
 
 // Goes up through the quantities at which one product's price or its ceiling can change.
-fn lower_product(own: [Offer], smaller: [Offer]) -> List<Offer> {
+fn lower_product(own: [Offer], smaller: [Offer], ending: Ending) -> List<Offer> {
   var ceilings = (own + smaller).filter_map(loose => ceiling_from(loose, own[0]))
   ceilings.sort_by(ceiling => (ceiling.quantity, ceiling.centavos))
   ceilings.dedup_by(ceiling => ceiling.quantity)
@@ -113,6 +133,7 @@ fn lower_product(own: [Offer], smaller: [Offer]) -> List<Offer> {
     highest = min(highest, ceiling.centavos)
     current = own.first_where(offer => offer.minimum == ceiling.quantity) else current
     if current is some(offer) and offer.centavos > highest {
+      highest = highest_within(highest, ending)  // The new price limits higher quantities too.
       cheaper = Offer { ..offer, minimum: ceiling.quantity, centavos: highest }
       lowered.push(cheaper)
       current = cheaper

@@ -15,11 +15,11 @@ fn promo(terms: Str, first: Int, last: Int) -> Text {
 }
 
 // Describes the cuts to these prices, which are on the file's first lines, from January 8 to 20.
-fn cuts_to(prices: [Str]) -> List<Text> {
+fn cuts_to(prices: [Str], ending: Ending = :any_digit) -> List<Text> {
   parsed = catalog.parse(prices.join("\n") + "\n" + products)
   expect parsed.bad_lines == []
   offers = till.offers(parsed, packs.reduce(parsed.products))
-  for_family(offers, Period { first: 7, last: 19 }).map(cut => {
+  for_family(offers, Period { first: 7, last: 19 }, ending).map(cut => {
     place = match (cut.replaces, cut.terms.promotion) {
       (some(line), _) => "on line {line}"
       (none, none) => "added"
@@ -92,4 +92,38 @@ test "a new regular price doesn't take a promotion away from those who buy more"
 test "a regular price is lowered even where a promotion hides it" {
   expect cuts_to(["price;CAN;1;3", "price;SIX;1;19", promo("SIX;1;17", 1, 31)])
     == ["1 x SIX from 1900 to 1800 on line 2"]
+}
+
+test "a price moves down to a 9, unless it ends in one or is below 9 centavos" {
+  expect highest_within(1950, :nine) == 1949
+  expect highest_within(893, :nine) == 889
+  expect highest_within(each(1789..=1798), :nine) == 1789
+  expect highest_within(each(9..=18), :nine) == 9
+  expect highest_within(Int.max_value(), :nine) == Int.max_value() - 8
+  for centavos in 0..9 { expect highest_within(centavos, :nine) == centavos }
+}
+
+test "a nearer 9 that would be dearer than loose cans isn't taken" {
+  // Six cans cost 19,56.
+  was = each(57, 58, 59, 80)
+  expect cuts_to(["price;CAN;1;3,26", "price;SIX;1;19,{was}"], :nine)
+    == ["1 x SIX from 19{was} to 1949 on line 2"]
+  expect cuts_to(["price;SIX;1;19,{was}", promo("CAN;1;3,26", 9, 10)], :nine)
+    == ["1 x SIX from 19{was} to 1949 on days 9 to 10"]
+}
+
+test "a fair price isn't moved to a 9" {
+  expect cuts_to(["price;CAN;1;3", "price;SIX;1;18", "price;SIX;5;17,95"], :nine) == []
+}
+
+test "a moved price needs no second cut for a looser price that it's already within" {
+  expect cuts_to(["price;CAN;1;2,98", "price;CAN;12;2,97", "price;SIX;1;19"], :nine)
+    == ["1 x SIX from 1900 to 1779 on line 3"]
+  expect cuts_to(["price;CAN;1;2,98", promo("CAN;1;2,97", 9, 10), "price;SIX;1;19"], :nine)
+    == ["1 x SIX from 1900 to 1779 on line 3"]
+}
+
+test "a promotion that's kept for those who buy more ends in 9 too" {
+  expect cuts_to(["price;CAN;12;3,25", "price;SIX;1;19,80", promo("SIX;1;17,40", 20, 31)], :nine)
+    == ["2 x SIX from 1980 to 1949 added", "2 x SIX from 1740 to 1739 on days 20 to 20"]
 }

@@ -68,7 +68,7 @@ fn plan(original: Catalog, limits: Limits, window: Period, max_cut: Percent) -> 
       continue
     }
 
-    needed = cuts.for_family(family, window)
+    needed = cuts.for_family(family, window, :any_digit)
     if needed.any(cut => is_too_deep(cut, max_cut)) {
       reasons[single] = :falls_by_over(max_cut)
     } else {
