@@ -26,6 +26,7 @@ Among that example's seven problems are these two:
 | `--packaging PERCENT` | How much packaging may add to the weight of a pack's contents | 25 |
 | `--reprice NEW` | A file to write, with [new prices](#repricing) in place of the dearer offers | none |
 | `--max-cut PERCENT` | How far `--reprice` may lower a price, from 0 to 100 | 30 |
+| `--nines` | That the new prices from `--reprice` end in 9 | off |
 
 Give `-` as the file to read standard input. The exit code is 0 if all is well, 1 if there are
 problems, and 2 if the check is incomplete: an option is wrong, the file is missing or has no
@@ -83,6 +84,12 @@ from 12 up bring six-packs to 19,50 from 2 up, and one six-pack stays at 19,80. 
 the regular prices, as if there were no promotions, and then for each checked day, by adding
 promotions. A price's "was" is what the original file charged for that quantity: the regular price, or
 for a promotion, the highest price on its days.
+
+With `--nines`, each new price is moved down to the nearest that ends in 9, so 19,50 becomes 19,49.
+**It's never moved up:** 19,58 becomes 19,49 too, since at 19,59 the offer would still be dearer. Higher
+quantities, larger packs and promotions are worked out from the moved price, and it's the one that
+counts for `--max-cut` and for doubts. A new price below 0,09 isn't moved, and a price that needs no
+change stays, whatever it ends in.
 
 **A new regular price also affects days that weren't checked.** It has no dates, and on those days it
 can even raise a bill: 19,50 from 2 up takes over from a promotion of 17,40 from 1 up. On checked days

@@ -6,6 +6,7 @@ import time
 import zone
 import ./catalog
 import ./counts
+import ./cuts { Ending }
 import ./days { Period }
 import ./records { Positive }
 import ./report
@@ -20,6 +21,7 @@ data Options {
   packaging: u16 = counts.default_packaging_percent,  // how much packaging may add to a weight
   reprice: cli.File?,  // write a copy with no dearer bulk offers to NEW, which mustn't exist
   max_cut: reprice.Percent = reprice.default_max_cut,  // how far --reprice may lower a price
+  nines: Bool,  // have --reprice move each new price down to one that ends in 9
 }
 
 Options is cli.Cli {
@@ -45,7 +47,7 @@ fn main() -> u8 {
         io.printed() == checked.text.bytes
           and any io.Reader.read_all returned bytes { parsed == catalog.parse(bytes) }
       } else {
-        any reprice.run(_, _, _, _, _) returned repriced {
+        any reprice.run(_, _, _, _, _, _) returned repriced {
           parsed == repriced.catalog
             and any save(_, bytes) returned _ { bytes == repriced.file.bytes }
             and any report.changes(shown) returned changes {
@@ -69,7 +71,7 @@ fn main() -> u8 {
     any cli.read<Options>(_, _, _, _, _) returned options {
       options.reprice is some(new) and path == new.path()
     }
-      and any reprice.run(file, original, _, _, _) returned repriced {
+      and any reprice.run(file, original, _, _, _, _) returned repriced {
         saved == repriced.file.bytes
           and original.bad_lines.size == 0
           and original.products.size > 0
@@ -106,7 +108,8 @@ fn main() -> u8 {
   window = Period { first, last }
   var parsed = catalog.parse(file), changes = ""
   if options.reprice is some(new) and parsed.is_complete() {
-    repriced = reprice.run(file, parsed, limits, window, options.max_cut)
+    ending: Ending = if options.nines { :nine } else { :any_digit }
+    repriced = reprice.run(file, parsed, limits, window, options.max_cut, ending)
     save(new.path(), repriced.file.bytes) catch e {
       return io.report(2, "packcheck: can't write the new file: {e}")
     }

@@ -2,7 +2,7 @@
 import ./audit
 import ./catalog { Catalog, Price }
 import ./counts { Limits }
-import ./cuts { Cut }
+import ./cuts { Cut, Ending }
 import ./days { Period }
 import ./packs { Reduction }
 import ./rewrite { NewFile }
@@ -34,11 +34,12 @@ pub fn run(
   limits: Limits,
   window: Period,
   max_cut: Percent,
+  ending: Ending,
 ) -> Repriced {
   claim result.catalog == catalog.parse(result.file.bytes)
   claim result.passes_audit(original, window)
 
-  chosen = plan(original, limits, window, max_cut)
+  chosen = plan(original, limits, window, max_cut, ending)
   new = rewrite.with_cuts(file, original.products, chosen.cuts)
   repriced = Repriced {
     catalog: catalog.parse(new.bytes),
@@ -54,7 +55,13 @@ fn Repriced.passes_audit(self, original: Catalog, window: Period) -> Bool {
   audit.passes(original, @catalog, window, Set.of(@left_alone.map(family => family.single)))
 }
 
-fn plan(original: Catalog, limits: Limits, window: Period, max_cut: Percent) -> Plan {
+fn plan(
+  original: Catalog,
+  limits: Limits,
+  window: Period,
+  max_cut: Percent,
+  ending: Ending,
+) -> Plan {
   reductions = packs.reduce(original.products)
   offers = till.offers(original, reductions)
   dearer = Set.of(schedule.overcharges(offers, window).map(dated => dated.overcharge.bulk.base))
@@ -68,7 +75,7 @@ fn plan(original: Catalog, limits: Limits, window: Period, max_cut: Percent) -> 
       continue
     }
 
-    needed = cuts.for_family(family, window, :any_digit)
+    needed = cuts.for_family(family, window, ending)
     if needed.any(cut => is_too_deep(cut, max_cut)) {
       reasons[single] = :falls_by_over(max_cut)
     } else {

@@ -1,10 +1,14 @@
 const products = "single;CAN;Lata;370\npack;SIX;Fardo;;6;CAN"
 
 // Reprices these lines, which follow `products`, for January 1970.
-fn repriced(lines: [Str], max_cut: Percent = default_max_cut) -> Repriced {
+fn repriced(
+  lines: [Str],
+  max_cut: Percent = default_max_cut,
+  ending: Ending = :any_digit,
+) -> Repriced {
   file = "{products}\n{lines.join("\n")}"
   limits = Limits { max_count: 1000, packaging_percent: 25 }
-  run(file, catalog.parse(file), limits, Period { first: 0, last: 30 }, max_cut)
+  run(file, catalog.parse(file), limits, Period { first: 0, last: 30 }, max_cut, ending)
 }
 
 fn Repriced.new_prices(self) -> List<Int> { @file.changes.map(change => change.cut.terms.centavos) }
@@ -55,6 +59,18 @@ test "a new price is doubted against the new price of what's inside it" {
   expect repriced([lines], 100).new_prices() == [600, 2400, 2400]
 }
 
+test "the price that ends in 9 is the one whose cut is measured" {
+  lines = "price;CAN;1;7\nprice;SIX;1;60"
+  expect_left_alone(repriced([lines], 30, :nine), :falls_by_over(30))
+  expect repriced([lines], 31, :nine).new_prices() == [4199]
+}
+
+test "the price that ends in 9 is the one that's doubted" {
+  lines = "price;CAN;1;2,99\nprice;SIX;1;3,60\npromo;CAN;1;0,50;1970-01-05;1970-01-05"
+  expect repriced([lines]).new_prices() == [300]
+  expect_left_alone(repriced([lines], ending: :nine), :would_be_doubted)
+}
+
 test "a family that's left alone doesn't hold up another" {
   new = repriced(["price;CAN;1;1\nprice;SIX;1;19\nsingle;A;Sal\nprice;A;1;2\nprice;A;2;2,10"])
   expect new.left_alone == [LeftAlone { single: 0, reason: :falls_by_over(30) }]
@@ -70,13 +86,15 @@ test "any bytes in a code are written so that they read back" (code: List<u8>, n
   parsed = catalog.parse(file)
   if not parsed.is_complete() { return }
   limits = Limits { max_count: 1000, packaging_percent: 25 }
-  expect run(file, parsed, limits, Period { first: 0, last: 0 }, 30).new_prices() == [300]
+  expect run(file, parsed, limits, Period { first: 0, last: 0 }, 30, :any_digit).new_prices()
+    == [300]
 }
 
 test "repricing a repriced file changes nothing more" {
   limits = Limits { max_count: 1000, packaging_percent: 25 }
   window = Period { first: 0, last: days.end_of_time }
-  once = run(example, catalog.parse(example), limits, window, 30)
+  once = run(example, catalog.parse(example), limits, window, 30, :any_digit)
   expect once.new_prices() == [299, 1950, 1740, 6960]
-  expect run(once.file.bytes, once.catalog, limits, window, 30).file.bytes == once.file.bytes
+  expect run(once.file.bytes, once.catalog, limits, window, 30, :any_digit).file.bytes
+    == once.file.bytes
 }

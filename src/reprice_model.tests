@@ -218,7 +218,7 @@ test "the new file and its changes are the clerk's" (draws: Draws, a: Date, b: D
   file = file_of(tags)
   dates = List.filled_by((a - b).abs() + 1, at => min(a, b) + at)
   for max_cut in [cut, 100] {
-    repriced = reprice.run(file, catalog.parse(file), limits, window_of(dates), max_cut)
+    repriced = reprice.run(file, catalog.parse(file), limits, window_of(dates), max_cut, :any_digit)
     (new_file, sections) = clerk(tags, dates, max_cut)
     expect repriced.file.bytes.utf8() == new_file
     expect report.changes(repriced) == sections
