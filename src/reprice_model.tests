@@ -2,6 +2,7 @@
 // a time. The clerk is written from the ticket, and only asks the checker which packs are doubted.
 import ./catalog
 import ./counts
+import ./cuts { Ending }
 import ./days { Period }
 import ./packs
 import ./report
@@ -69,7 +70,13 @@ fn Tag.rank(self) -> (Int, Bool, Int) { (@minimum, @dates is not none, -@centavo
 // Returns the price that's needed for this quantity, if the till's is undercut.
 fn lower_price(tags: [Tag], good: Good, quantity: Int, date: Int) -> Int? {
   charged = try ring_up(tags, good, quantity, date)
-  var price = charged
+  price = fair_price(charged, tags, good, quantity, date)
+  if price < charged { price } else { none }
+}
+
+// Takes centavos off the price that's asked, until nothing undercuts it.
+fn fair_price(asked: Int, tags: [Tag], good: Good, quantity: Int, date: Int) -> Int {
+  var price = asked
   for other in tags {
     if other.good.base != good.base { continue }
     if other.good != good and other.good.units >= good.units { continue }
@@ -79,7 +86,19 @@ fn lower_price(tags: [Tag], good: Good, quantity: Int, date: Int) -> Int? {
     while price * other.good.units > other.centavos * good.units { price -= 1 }
   }
 
-  if price < charged { price } else { none }
+  price
+}
+
+// A tie takes the lower price, and rule 11 in NOTES.md rules out one that's undercut.
+fn nearest_nine(price: Int, is_fair: fn(Int) -> Bool) -> Int {
+  if price < 9 { return price }
+  for distance in 0..10 {
+    for moved in [price - distance, price + distance] {
+      if reais(moved).ends_with("9") and is_fair(moved) { return moved }
+    }
+  }
+
+  panic("a lower price is fair")
 }
 
 // Each quantity of each of a family's goods, in the order in which the clerk visits them.
@@ -97,10 +116,15 @@ fn has_dearer_offer(tags: [Tag], base: Str, dates: [Int]) -> Bool {
 }
 
 // Reprices one family in `tags`, in which the original lines come first.
-fn reprice_family(edit tags: List<Tag>, original: [Tag], base: Str, dates: [Int]) {
+fn reprice_family(edit tags: List<Tag>, original: [Tag], base: Str, dates: [Int], ending: Ending) {
   for date in [day_with_no_promotions] + dates {
     for (good, minimum) in purchases(base) {
-      centavos = lower_price(tags, good, minimum, date) else continue
+      var centavos = lower_price(tags, good, minimum, date) else continue
+      if ending == :nine {
+        centavos =
+          nearest_nine(centavos, moved => fair_price(moved, tags, good, minimum, date) == moved)
+      }
+
       was = ring_up(original, good, minimum, date) else panic("it had a price")
       tag = Tag { good, minimum, centavos, dates: none, was }
       if date != day_with_no_promotions {
@@ -169,13 +193,13 @@ fn section(title: Str, lines: [Text]) -> Text {
 }
 
 // Returns the new file, and the sections that are printed about it.
-fn clerk(original: [Tag], dates: [Int], max_cut: Int) -> (Text, Text) {
+fn clerk(original: [Tag], dates: [Int], max_cut: Int, ending: Ending) -> (Text, Text) {
   var tags = copy original, left_alone = List<Text>()
   for at, single in Good.all {
     base = single.base
     if single.units > 1 or not has_dearer_offer(original, base, dates) { continue }
     var trial = copy tags
-    reprice_family(edit trial, original, base, dates)
+    reprice_family(edit trial, original, base, dates, ending)
     about = "line {at + 1}: {base} (x) and its packs"
     if is_doubted(original, base, dates) {
       left_alone.push("{about}: a pack is doubted")
@@ -217,9 +241,10 @@ test "the new file and its changes are the clerk's" (draws: Draws, a: Date, b: D
   tags = tags_from(draws)
   file = file_of(tags)
   dates = List.filled_by((a - b).abs() + 1, at => min(a, b) + at)
+  ending = each(Ending.all)
   for max_cut in [cut, 100] {
-    repriced = reprice.run(file, catalog.parse(file), limits, window_of(dates), max_cut, :any_digit)
-    (new_file, sections) = clerk(tags, dates, max_cut)
+    repriced = reprice.run(file, catalog.parse(file), limits, window_of(dates), max_cut, ending)
+    (new_file, sections) = clerk(tags, dates, max_cut, ending)
     expect repriced.file.bytes.utf8() == new_file
     expect report.changes(repriced) == sections
   }

@@ -59,11 +59,14 @@ awk 'BEGIN {
 expect_summary 200,000 '300,001 problems'
 
 # Reprices the file named large, and expects this many new prices, and no problems after them.
+# Any other arguments are options.
 expect_repriced() {
+  count=$1
+  shift
   rm -f new
-  "$PROGRAM" large --from 2027-01-08 --reprice new > out
-  if [ "$(head -n 1 out)" != "New prices ($1)" ]; then
-    echo "expected $1 new prices, but got: $(head -n 1 out)"
+  "$PROGRAM" large --from 2027-01-08 --reprice new "$@" > out
+  if [ "$(head -n 1 out)" != "New prices ($count)" ]; then
+    echo "expected $count new prices, but got: $(head -n 1 out)"
     exit 1
   fi
 
@@ -80,6 +83,8 @@ awk 'BEGIN {
   }
 }' > large
 expect_repriced 600,000
+expect_repriced 600,000 --nines
+test "$(grep -c ',.9 buying' out)" = 600000
 
 # One product whose promotion changes on most days for ten years.
 awk 'BEGIN {
