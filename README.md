@@ -143,6 +143,9 @@ Proved, for every input:
 - **Repricing's arithmetic.** The limit that one looser price puts on a pack is the highest price in
   whole centavos that it doesn't undercut, from the first quantity that earns it. The test of a cut
   against `--max-cut` is exact. Choosing the new prices from those limits is only tested.
+- **Prices that end in 9.** With `--nines`, every new price of 0,09 or more that's chosen, regular or
+  promotion, ends in 9. Moving a price never raises it, takes off at most 9 centavos, and passes over no
+  other that ends in 9. Spelling the chosen prices in the file and the report is only tested.
 
 The proofs start from the records that the line reader gives, and stop at what's found, before that's
 put into words. They're about runs that finish, and don't show that it can't crash or hang. They take
@@ -160,7 +163,8 @@ Only tested:
   and compared with a plain model that tries each quantity on each day. Unit prices are tried on
   generated amounts, and the rest on examples.
 - The new prices, their "was", which families are left alone and why, and the order and wording of the
-  changes. Those are compared with a plain model that takes off a centavo at a time.
+  changes. Those are compared with a plain model that takes off a centavo at a time, with and without
+  `--nines`.
 - That other lines are kept byte for byte, how new lines are spelled and ended, and that a failing disk,
   a kill or a power cut leaves no partial file at NEW. A kill can leave a hidden temporary file beside it.
 - The options, the default first day, and which number each verdict exits with.

@@ -24,6 +24,10 @@ pub spec fn has_ending(centavos: Int, ending: Ending) -> Bool {
   ending == :any_digit or centavos < 9 or centavos % 10 == 9
 }
 
+pub spec fn have_ending(cuts: [Cut], ending: Ending) -> Bool {
+  every cut in cuts { has_ending(cut.terms.centavos, ending) }
+}
+
 // Returns the highest price with this ending that's within the ceiling. The next one up may be
 // nearer, but it would be undercut.
 fn highest_within(ceiling: Centavos, ending: Ending) -> Centavos {
@@ -39,6 +43,8 @@ fn highest_within(ceiling: Centavos, ending: Ending) -> Centavos {
 
 // Returns the new regular prices, and then the promotions that the window's days still need.
 pub fn for_family(family: [Offer], window: Period, ending: Ending) -> List<Cut> {
+  claim have_ending(result, ending)
+
   regular = family.filter(offer => offer.promotion is none)
   lowered = lowered_on(regular, window.first, ending)
   kept = family.filter(offer => not lowered.any(other => takes_line_of(other, offer)))
@@ -64,12 +70,18 @@ fn regular_cuts(regular: [Offer], lowered: [Offer], day: Day) -> List<Cut> {
 
 // `repriced` has the new regular prices, and the original promotions.
 fn promotions(original: [Offer], repriced: [Offer], window: Period, ending: Ending) -> List<Cut> {
+  claim have_ending(result, ending)
+
   var by_price = Map<(Size, Positive, Centavos), List<Cut>>()
   for period in schedule.steady_periods(original, window) {
+    invariant every _, cuts in by_price { have_ending(cuts, ending) }
+
     lowered = lowered_on(repriced, period.first, ending)
     if lowered.is_empty() { continue }
     tiers = till.tiers(original, period.first)
     for offer in lowered {
+      invariant every _, cuts in by_price { have_ending(cuts, ending) }
+
       Offer { product, minimum, centavos, .. } = offer
       terms = Terms { minimum, centavos, promotion: period }
       cut = Cut { product, terms, was: charged(tiers, offer).centavos }
@@ -105,6 +117,8 @@ fn charged(tiers: [till.Tier], lowered: Offer) -> Offer {
 // Returns the lower prices that are needed on one day, from the smallest pack to the largest. Each
 // is the offer that it takes over from, with a new minimum and price.
 fn lowered_on(family: [Offer], day: Day, ending: Ending) -> List<Offer> {
+  claim every offer in result { has_ending(offer.centavos, ending) }
+
   in_force =
     till.tiers(family, day).map(tier => tier.offer).sorted_by(offer => (offer.units, offer.product))
 
@@ -124,6 +138,8 @@ fn smaller_than(pack: Offer, offers: [Offer]) -> List<Offer> {
 
 // Goes up through the quantities at which one product's price or its ceiling can change.
 fn lower_product(own: [Offer], smaller: [Offer], ending: Ending) -> List<Offer> {
+  claim every offer in result { has_ending(offer.centavos, ending) }
+
   var ceilings = (own + smaller).filter_map(loose => ceiling_from(loose, own[0]))
   ceilings.sort_by(ceiling => (ceiling.quantity, ceiling.centavos))
   ceilings.dedup_by(ceiling => ceiling.quantity)

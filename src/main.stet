@@ -81,6 +81,18 @@ fn main() -> u8 {
       }
   }
 
+  // With --nines, every new price of 9 centavos or more ends in 9.
+  claim before save(_, saved) {
+    any cli.read<Options>(_, _, _, _, _) returned options {
+      any reprice.run(_, _, _, _, _, _) returned repriced {
+        saved == repriced.file.bytes and every change in repriced.file.changes {
+          centavos = change.cut.terms.centavos
+          if options.nines and centavos >= 9 { centavos % 10 == 9 }
+        }
+      }
+    }
+  }
+
   // It never stops short of a whole report without saying why.
   claim io.with_stdout returned _ or cli.report called or io.report called
 

@@ -38,6 +38,7 @@ pub fn run(
 ) -> Repriced {
   claim result.catalog == catalog.parse(result.file.bytes)
   claim result.passes_audit(original, window)
+  claim every change in result.file.changes { cuts.has_ending(change.cut.terms.centavos, ending) }
 
   chosen = plan(original, limits, window, max_cut, ending)
   new = rewrite.with_cuts(file, original.products, chosen.cuts)
@@ -62,6 +63,8 @@ fn plan(
   max_cut: Percent,
   ending: Ending,
 ) -> Plan {
+  claim cuts.have_ending(result.cuts, ending)
+
   reductions = packs.reduce(original.products)
   offers = till.offers(original, reductions)
   dearer = Set.of(schedule.overcharges(offers, window).map(dated => dated.overcharge.bulk.base))

@@ -13,6 +13,8 @@ pub data Change { line: Int, cut: Cut }
 pub data NewFile { bytes: List<u8>, changes: List<Change> }
 
 pub fn with_cuts(file: [u8], products: [Product], all_cuts: [Cut]) -> NewFile {
+  claim every change in result.changes { all_cuts.has(change.cut) }
+
   lines = file.split_inclusive('\n').list()
   ending: csv.LineEnding = if file.cut('\n').0.ends_with("\r") { :crlf } else { :lf }
   replacements = Map.of_pairs(all_cuts.filter_map(cut => (try cut.replaces, cut)))
