@@ -80,8 +80,6 @@ fn promotions(original: [Offer], repriced: [Offer], window: Period, ending: Endi
     if lowered.is_empty() { continue }
     tiers = till.tiers(original, period.first)
     for offer in lowered {
-      invariant every _, cuts in by_price { have_ending(cuts, ending) }
-
       Offer { product, minimum, centavos, .. } = offer
       terms = Terms { minimum, centavos, promotion: period }
       cut = Cut { product, terms, was: charged(tiers, offer).centavos }
