@@ -105,8 +105,8 @@ or the check is incomplete, nothing is written and the exit code is 2.
 
 ## What's proved, and what's tested
 Proved, for every input:
-- **Lines.** Each line is listed as left out, or else the line reader accepted it, and any record that
-  it found there is kept unchanged, for the product whose code it names.
+- **Lines.** Each line is either read or listed as left out. A record that's read, and isn't left out,
+  is kept unchanged for the product that it names.
 - **Check digits.** A barcode passes just when it has 8, 12, 13 or 14 digits and the right GS1 check
   digit. One that passes never does with a digit changed. A suggested check digit is the one that makes
   it pass. Eight digits are read as an EAN-8, so write a short UPC-E in its 12-digit form. A 12-digit
@@ -114,42 +114,43 @@ Proved, for every input:
 - **Shared barcodes.** Two products' barcodes that are the same, apart from any zeros at the front,
   are found together, and no others are.
 - **Missing prices.** A product is found to scan with no price just when it has a barcode and no
-  regular price for one, unless it's a pack that can't be reduced. Each is found once, in order.
+  regular price for one, unless it's a pack that can't be priced. Each is found once, in order.
 - **Loops.** A pack is found to be on a loop just when it contains itself, and then it's never priced.
-- **Base units.** A pack that's reduced has its count times the base units of what it holds. Any other
-  is found with a true reason why it can't be.
-- **Prices.** Every price of a reduced product is compared as it was read, and no others are. The
-  overcharges that are found have just the quantities and the chosen days at which bulk is dearer per
-  unit, with no rounding, between prices that the till charges on the same day.
+- **Base units.** A pack has its count times the base units of what it holds, or else it's found with a
+  true reason why it can't be priced.
+- **Prices.** Every price is compared as it was read, except those of packs that can't be priced. A
+  dearer offer is found for just the quantities and checked days at which it costs more per unit, with
+  no rounding, than a looser price that the till charges that day.
 - **Bills.** If the same goods ring up for less in one sale of a smaller pack, the dearer price is
-  found. For one that's found, the same goods do cost less in separate sales of the looser price's
-  minimum, where those add up exactly. They needn't cost less in one sale.
-- **Cases priced as one.** A reduced pack is doubted if its regular price for one is no more than that
-  of anything inside it, however deep. So is one whose quantity price, or promotion on a day that's
-  checked, is no more than the regular price for one of something that it holds three or more of. The
-  report is then never clean.
+  found. When one is found, the same goods do cost less at the looser price, bought in lots of its
+  minimum, if those lots add up exactly. That may take several sales.
+- **Cases priced as one.** A pack that can be priced is doubted if its regular price for one is no more
+  than that of anything inside it, however deep. So is one whose quantity price, or promotion on a day
+  that's checked, is no more than the regular price for one of something that it holds three or more
+  of. The report is then never clean.
 - **Weights.** The test of whether a weight is within the allowed range is exact, and can't overflow.
 - **The verdict.** It's "incomplete" just when a line was left out or there are no products. Otherwise
   it's "clean" just when there's no bad or shared barcode, no product with a barcode and no regular
-  price for one, no pack that can't be reduced, no dearer bulk offer, and no count that the checker
+  price for one, no pack that can't be priced, no dearer bulk offer, and no pack that the checker
   doubts.
 - **The exit code.** Once the options are accepted, it's 2 unless the file was read to its end and the
-  whole report on it was printed. Then it's the code of that report's verdict. A closed output pipe, as
-  with `| head`, ends the run early with 141. With `--reprice`, that report is on the new file, and the
-  code is 2, with no report, if the file can't be saved.
-- **What's written.** Nothing is written without `--reprice`, or if the check is incomplete. The only
-  thing written is the new file, by a call that refuses a name that's taken. It's only removed again if
-  that call failed and the file there holds just the new bytes.
-- **Repricing's arithmetic.** The limit that one looser price puts on a pack is the highest price in
-  whole centavos that it doesn't undercut, from the first quantity that earns it. The test of a cut
-  against `--max-cut` is exact. Choosing the new prices from those limits is only tested.
-- **Prices that end in 9.** With `--nines`, every new price of 0,09 or more that's chosen, regular or
-  promotion, ends in 9. Moving a price never raises it, takes off at most 9 centavos, and passes over no
-  other that ends in 9. Spelling the chosen prices in the file and the report is only tested.
+  whole report was printed. Then it's the code of that report's verdict. With `--reprice`, a complete
+  check reports on the new file, or exits with 2 and no report if that can't be saved.
+- **What's written.** Nothing is written without `--reprice`, or if the check is incomplete. NEW is saved
+  only if its name is free. It's removed again only if saving failed and it holds just the new bytes.
+- **Repricing's arithmetic.** Given one looser price, the most that a pack may cost is worked out to the
+  centavo, along with the quantity from which that applies. So is whether a cut is over `--max-cut`.
+  That the new prices are the highest allowed, and keep within `--max-cut`, is only tested.
+- **Prices that end in 9.** With `--nines`, every new price of 0,09 or more ends in 9, regular or
+  promotion. Moving one price gives the highest ending in 9 that isn't above it, at most 9 centavos
+  less. That's no limit on what `--nines` gives away, since larger packs follow the moved price: cans
+  moved from 0,98 to 0,89 bring a case of 24 from 23,50 to 21,29.
 
-The proofs start from the records that the line reader gives, and stop at what's found, before that's
-put into words. They're about runs that finish, and don't show that it can't crash or hang. They take
-the till to work as described above.
+The proofs start once a line has been read as a record. They stop at what's found and the prices that
+are chosen, before those are written out in the report or the new file. They take the till to work as
+described above. They're about runs that finish, and don't show that it can't crash or hang. A closed
+output pipe, as with `| head`, ends the run early with 141. On some shared folders, a file that another
+program creates at NEW in the instant of saving could be replaced.
 
 Only tested:
 - Reading a line's cells, amounts and dates, and passing over only comments and empty lines.
