@@ -50,3 +50,50 @@ end in "0 problems" and exit with 0.
 Not tried: on a disk with neither hard links nor a rename that refuses a taken name, such as some shared
 folders, Stet's `io.save_new` says that it could replace a NEW that another program has just created.
 That's a narrow exception to rule 13.
+
+## 2027-01-08, a second look at the same program
+**No bug was found.** The last review was mostly about repricing, so this one looked hardest at the plain
+report, and at mistakes that a store could make and still get a clean one.
+
+### What was tried
+- 8,000 random stores against a new model of the whole report, word for word: bad and shared barcodes,
+  missing prices, loops, doubts, and dearer offers with their quantities, dates and unit prices. The files
+  mixed quotes, padding, line endings and both ways to write amounts and dates, around a leap day. All
+  matched.
+- Each of those was repriced, about half with `--nines`. Repricing the new file changed nothing more.
+  Shuffling the lines and mixing in another store's gave the same new prices.
+- The same export twice, UTF-16, quotes and `#` in names, `#` in a code, and numbers as a spreadsheet
+  spells them. Each was read rightly or reported.
+- Missing, repeated and malformed options, Latin-1 and 255-byte file names, linked folders, closed input
+  and output, and output to a full device.
+- Twelve runs killed or interrupted while saving left a whole NEW or none, and the next run worked.
+  Twenty whose input was replaced by a rename each repriced one whole version of it.
+- 300,000 products on two placeholder barcodes, 150,000 loops, 2 million bad lines, lines of several MB,
+  and five years of overlapping daily promotions each took under a second. Repricing 60,000 products
+  with 5.2 million expired promotions (208 MB) took 8 seconds and 2.6 GB.
+
+### For the owner to decide
+These are besides the seven above, which are still open. Each follows the written rules, and ends in
+"0 problems". All but the last were run with `--from 2027-01-08`.
+
+1. **A case's barcode on the can isn't noticed, unless the case has it too.** With 7890000000017 and
+   its case code 17890000000014 both on the can, and none on the case, a case rings up as one can. That's
+   the spec's own example. Swapping the two barcodes passes as well. Should a 14-digit barcode that
+   begins with 1 to 8 be doubted on a single?
+2. **A case can still ring up for about one can, or one six-pack.** A case of 24 at 3,49 passes once
+   cans have come down to 3,29. It also passes at 3,49 if the can has neither a price nor a barcode.
+   And at the six-pack's 19,80 it's doubted if it's entered as 4 six-packs, but not as 24 cans. Should a
+   pack be doubted when its unit price is far below the rest of its family's?
+3. **A promotion that's dearer than the regular price passes.** Cans are 3,49, and a promotion of 2,99
+   is typed as 29,90. By the till's rule a can then costs 29,90, but no bulk offer is dearer, so nothing
+   is listed. Should it be?
+4. **`--reprice` follows a pack into the wrong family.** A case of diet cans (3,99 each) at 89,90 names
+   the ordinary can (2,99) as its contents. They weigh the same, so nothing is doubted, and the case is
+   cut to 71,76. This is gap 3 above by another typo, and stricter weights wouldn't catch it.
+5. **An added promotion outlives its reason.** Cans on promotion at 2,99 give six-packs one at 17,94. If
+   the cans' promotion is then taken out of the new file, the six-packs' stays, and nothing marks it as
+   added. If the cans' last day was typed as 2072, the six-packs' runs until 2072 too. Should added lines
+   be marked, or a very long promotion doubted?
+6. **A check that runs after midnight skips the day that's about to open.** With no `--from`, a run at
+   00:15 on January 8 starts from the 9th. So six-packs at 19,80, against cans at 2,99 on the 8th alone,
+   were missed. Only the date in the report's last line shows it. Should the default include today?
