@@ -271,6 +271,41 @@ test "a UPC-E is still a bad barcode, but the advice is its 12-digit form" with 
   expect_problems("--from 2027-01-08", input, stdout)
 }
 
+test "a case's barcode on a single is listed, whether or not it's shared" with scenarios {
+  store = """
+    single;LATA;Lata;
+    pack;CAIXA;Caixa;;24;LATA
+    price;LATA;1;3,49
+    price;CAIXA;1;79,90
+    barcode;LATA;17890000000014
+    barcode;LATA;7890000000017
+    barcode;LATA;07890000000017
+    barcode;LATA;97890000000010
+    barcode;LATA;87890000000013
+    barcode;CAIXA;87890000000013
+    barcode;CAIXA;27890000000011
+    barcode;LATA;37890000000010
+
+    """
+  stdout = """
+    Bad barcodes (1)
+      line 12: 37890000000010 on LATA (Lata) should have the check digit 8
+
+    Shared barcodes (1)
+      87890000000013 rings up more than one product
+        line 9: LATA (Lata)
+        line 10: CAIXA (Caixa)
+
+    Case barcodes on singles (2)
+      line 5: 17890000000014 on LATA (Lata)
+      line 9: 87890000000013 on LATA (Lata)
+
+    Checked 2 products, at the prices in force from 2027-01-08 on: 4 problems.
+
+    """
+  expect_problems("--from 2027-01-08", store, stdout)
+}
+
 // Runs the tool on store.txt, which has to be left as it was, and returns the new file's text.
 fn expect_repriced(options: Str, store: Str, expected: CommandResult) -> Text? {
   write_file("store.txt", store)
