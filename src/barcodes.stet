@@ -99,6 +99,11 @@ proof fn typo_shifts_sum(right: [u8], typed: [u8], at: Size, size: Int) {
   }
 }
 
+// In 14 digits, a first digit of 0 is padding, and 9 is for goods that are sold by measure.
+pub spec fn is_case_gtin(text: [u8]) -> Bool {
+  is_gtin(text) and text.size == 14 and text[0] != '0' and text[0] != '9'
+}
+
 // Tills pad a barcode to 14 digits, so zeros at the front don't tell two of them apart.
 spec fn scan_alike(a: [u8], b: [u8]) -> Bool {
   opaque

@@ -35,6 +35,14 @@ pub spec fn shares_no_barcode(catalog: Catalog) -> Bool {
   }
 }
 
+pub spec fn scans_no_case_as_single(catalog: Catalog) -> Bool {
+  every barcode in catalog.barcodes {
+    if catalog.products.get(barcode.product) is some(product) and product.contents is :single {
+      not barcodes.is_case_gtin(barcode.text)
+    }
+  }
+}
+
 pub spec fn prices_every_barcode(catalog: Catalog) -> Bool {
   every barcode in catalog.barcodes { catalog.has_price_for_one(barcode.product) }
 }
@@ -54,6 +62,7 @@ pub fn check(catalog: Catalog, limits: counts.Limits, window: Period) -> Report 
     (result.verdict == :clean)
       == (has_good_barcodes(catalog)
         and shares_no_barcode(catalog)
+        and scans_no_case_as_single(catalog)
         and prices_every_barcode(catalog)
         and has_no_loop(catalog.products)
         and (every reduction in reduced { reduction is not none })
