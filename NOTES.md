@@ -30,6 +30,7 @@ regular price that promotions hide on every checked day, which would be a dearer
     its price.
 13. Nothing is ever overwritten. Nothing is written without `--reprice`, or if the check is incomplete.
 14. With `--nines`, every new price of R$ 0,09 or more ends in 9.
+15. A file in which a single has a case's barcode never gets a clean report.
 
 ## Other rules
 - The owner has accepted what README.md gives as the file's layout and the till's rule, and that a loose

@@ -1,8 +1,9 @@
 # Wholesale Pack Price Checker
 
 `packcheck` reads a store's product file before it goes to the tills. It lists bad check digits,
-shared barcodes, products that scan with no price, packs that contain themselves, implausible pack
-counts, and the quantities and dates at which buying in bulk costs more than buying loose.
+shared barcodes, case barcodes on singles, products that scan with no price, packs that contain
+themselves, implausible pack counts, and the quantities and dates at which buying in bulk costs more
+than buying loose.
 
     stet build
     tmp/main examples/store.txt --from 2027-01-08
@@ -47,6 +48,8 @@ It's UTF-8 or Latin-1 text, with a record on each line, in any order. `#` begins
 - A pack holds COUNT of one other product, which may be a pack too. GRAMS may be empty.
 - A product may have any number of barcodes, prices and promotions. If it has a barcode, it needs a
   regular price for a quantity of one, which may be 0. A promotion or a quantity price isn't enough.
+- **A single can't carry a case's barcode,** which has 14 digits, begins with 1 to 8, and has the right
+  check digit. Each such line is listed, so enter a case as a pack, even if it's only sold whole.
 - PRICE is what one single or one whole pack costs when at least MINIMUM of them are bought. Write it
   as `1250,90` or `1250.90`, with no thousands separator.
 - Days are `2027-01-08` or `08/01/2027`, and a promotion includes both.
@@ -130,9 +133,9 @@ Proved, for every input:
   of. The report is then never clean.
 - **Weights.** The test of whether a weight is within the allowed range is exact, and can't overflow.
 - **The verdict.** It's "incomplete" just when a line was left out or there are no products. Otherwise
-  it's "clean" just when there's no bad or shared barcode, no product with a barcode and no regular
-  price for one, no pack that can't be priced, no dearer bulk offer, and no pack that the checker
-  doubts.
+  it's "clean" just when there's no bad or shared barcode, no case's barcode on a single, no product
+  with a barcode and no regular price for one, no pack that can't be priced, no dearer bulk offer, and
+  no pack that the checker doubts.
 - **The exit code.** Once the options are accepted, it's 2 unless the file was read to its end and the
   whole report was printed. Then it's the code of that report's verdict. With `--reprice`, a complete
   check reports on the new file, or exits with 2 and no report if that can't be saved.

@@ -104,6 +104,12 @@ pub spec fn is_case_gtin(text: [u8]) -> Bool {
   is_gtin(text) and text.size == 14 and text[0] != '0' and text[0] != '9'
 }
 
+pub fn is_for_case(text: [u8]) -> Bool {
+  claim result == is_case_gtin(text)
+
+  text.size == 14 and text[0] is '1'..='8' and fault(text) is none
+}
+
 // Tills pad a barcode to 14 digits, so zeros at the front don't tell two of them apart.
 spec fn scan_alike(a: [u8], b: [u8]) -> Bool {
   opaque

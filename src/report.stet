@@ -82,6 +82,7 @@ pub fn check(catalog: Catalog, limits: counts.Limits, window: Period) -> Report 
     Section { title: "Lines that were left out", findings: bad_lines(catalog) },
     Section { title: "Bad barcodes", findings: bad_barcodes(catalog) },
     Section { title: "Shared barcodes", findings: shared_barcodes(catalog) },
+    Section { title: "Case barcodes on singles", findings: case_barcodes_on_singles(catalog) },
     Section {
       title: "Products that scan with no price",
       findings: unpriced_products(catalog, reductions),
@@ -175,6 +176,16 @@ fn shared_barcodes(catalog: Catalog) -> List<Finding> {
     details: group.map(
       barcode => "line {barcode.line}: {label(catalog.products[barcode.product])}"
     ),
+  })
+}
+
+fn case_barcodes_on_singles(catalog: Catalog) -> List<Finding> {
+  claim (result.size == 0) == scans_no_case_as_single(catalog)
+
+  catalog.barcodes.filter_map(barcode => {
+    product = catalog.products[barcode.product]
+    if product.contents is not :single or not barcodes.is_for_case(barcode.text) { return none }
+    Finding { headline: "line {barcode.line}: {barcode.text} on {label(product)}" }
   })
 }
 

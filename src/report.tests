@@ -39,6 +39,24 @@ test "bad and shared barcodes are listed" {
     ]
 }
 
+test "each line with a sound 14-digit barcode from 1 to 8 is listed, if it's on a single" {
+  first = each(0..=9)
+  barcode = "{first}789000000001{(37 - 3 * first) % 10}"
+  lines = "barcode;A;{barcode}\nbarcode;A;{barcode}\nprice;A;1;5"
+  expect findings([lines, "pack;A;Caixa;;24;B", "single;B;Lata"]) == []
+
+  found = findings([lines, "single;A;Lata"])
+  if first is 0 | 9 {
+    expect found == []
+  } else {
+    expect found == [
+      "Case barcodes on singles (2)",
+      "  line 1: {barcode} on A (Lata)",
+      "  line 2: {barcode} on A (Lata)",
+    ]
+  }
+}
+
 type Digit = Int where 0 <= it <= 9
 
 // A UPC-E is a UPC-A without its run of zeros, which comes after 2 to 5 of the maker's digits.
