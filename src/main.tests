@@ -306,6 +306,30 @@ test "a case's barcode on a single is listed, whether or not it's shared" with s
   expect_problems("--from 2027-01-08", store, stdout)
 }
 
+test "a case is doubted at about the price of one can, or of a six-pack" with scenarios {
+  store = """
+    single;LATA;Lata;
+    pack;CAIXA;Caixa;;24;LATA
+    price;LATA;1;3,29
+    price;CAIXA;1;3,49
+    single;AGUA;Água;
+    pack;AGUA-6;Fardo de água;;6;AGUA
+    pack;AGUA-24;Caixa de água;;24;AGUA
+    price;AGUA-6;1;19,80
+    price;AGUA-24;1;19,80
+
+    """
+  stdout = """
+    Implausible pack counts (2)
+      line 2: CAIXA (Caixa) at R$ 3,49 (line 4) has at most a third of the unit price of LATA (line 3)
+      line 7: AGUA-24 (Caixa de água) at R$ 19,80 (line 9) has at most a third of the unit price of AGUA-6 (line 8)
+
+    Checked 5 products, at the prices in force from 2027-01-08 on: 2 problems.
+
+    """
+  expect_problems("--from 2027-01-08", store, stdout)
+}
+
 // Runs the tool on store.txt, which has to be left as it was, and returns the new file's text.
 fn expect_repriced(options: Str, store: Str, expected: CommandResult) -> Text? {
   write_file("store.txt", store)
@@ -698,6 +722,43 @@ test "--nines does nothing without --reprice" with scenarios {
 
     """
   expect_problems("--nines --from 2027-01-08", store, stdout)
+}
+
+test "a pack at a third of the unit price keeps its family from being repriced" with scenarios {
+  store = """
+    single;LATA;Lata;
+    pack;FARDO;Fardo;;6;LATA
+    pack;CAIXA;Caixa;;24;LATA
+    price;FARDO;1;18,00
+    price;LATA;1;3,00
+    price;CAIXA;1;73,00
+    promo;CAIXA;1;24,00;2027-01-10;2027-01-10
+    promo;CAIXA;1;24,01;2027-01-11;2027-01-11
+    promo;CAIXA;1;3,00;2027-01-12;2027-01-12
+    promo;CAIXA;1;5,00;2027-01-01;2027-01-07
+
+    """
+  stdout = """
+    Not repriced (1)
+      line 1: LATA (Lata) and its packs: a pack is doubted
+
+    Implausible pack counts (2)
+      line 3: CAIXA (Caixa) holds 24 x LATA, but at R$ 3,00 (line 9) costs no more than one
+      line 3: CAIXA (Caixa) at R$ 24,00 (line 7) has at most a third of the unit price of FARDO (line 4)
+
+    Bulk offers dearer than loose items (1)
+      line 6: CAIXA (Caixa) at R$ 73,00 for 24 units
+        buying 1 or more costs R$ 3,04... a unit, against R$ 3,00 in 1 x FARDO (line 4)
+          from 2027-01-08 to 2027-01-09, and from 2027-01-13 on
+        buying 1 or more costs R$ 3,04... a unit, against R$ 3,00 in 1 x LATA (line 5)
+          from 2027-01-08 to 2027-01-09, and from 2027-01-13 on
+
+    Checked 3 products, at the prices in force from 2027-01-08 on: 3 problems.
+
+    """
+  with_tool(() => {
+    expect expect_repriced("", store, CommandResult { exit_code: 1, stdout }) == store
+  })
 }
 
 const incomplete = "packcheck: nothing was written, since the check is incomplete\n"
