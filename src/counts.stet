@@ -5,6 +5,7 @@ import ./money { Centavos }
 import ./nesting
 import ./packs { Reduction }
 import ./records { Positive, Terms }
+import ./till { Offer }
 
 pub const default_max_count = 1000
 pub const default_packaging_percent = 25
@@ -60,6 +61,22 @@ pub spec fn sells_three_as_one(
       and holds_three_of(reductions, pack.product, inner.product)
       and pack.terms.centavos <= inner.terms.centavos
   }
+}
+
+// Per base unit, it's at most a third of the regular price for one of a smaller product in its
+// family.
+pub spec fn sells_for_a_third(offers: [Offer], window: Period, offer: Offer) -> Bool {
+  (any day in window.first..=window.last { till.is_open(offer, day) }) and any smaller in offers {
+    smaller.base == offer.base
+      and smaller.units < offer.units
+      and smaller.minimum == 1
+      and smaller.promotion is none
+      and is_within_a_third(offer, smaller)
+  }
+}
+
+spec fn is_within_a_third(offer: Offer, other: Offer) -> Bool {
+  3 * offer.centavos * other.units <= other.centavos * offer.units
 }
 
 // Returns each doubt with its pack. Packs with no reduction are reported for that instead.

@@ -77,6 +77,12 @@ pub fn check(catalog: Catalog, limits: counts.Limits, window: Period) -> Report 
     }
   }
 
+  // Nor does a pack that sells for a third of what its goods cost in a smaller size, or less.
+  claim if result.verdict == :clean {
+    offers = till.offers(catalog, packs.reduce(catalog.products))
+    every offer in offers { not counts.sells_for_a_third(offers, window, offer) }
+  }
+
   reductions = packs.reduce(catalog.products)
   sections = [
     Section { title: "Lines that were left out", findings: bad_lines(catalog) },
