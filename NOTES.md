@@ -31,6 +31,8 @@ regular price that promotions hide on every checked day, which would be a dearer
 13. Nothing is ever overwritten. Nothing is written without `--reprice`, or if the check is incomplete.
 14. With `--nines`, every new price of R$ 0,09 or more ends in 9.
 15. A file in which a single has a case's barcode never gets a clean report.
+16. Nor does one in which a pack's price, per base unit, is at most a third of the regular price for one
+    of a smaller product in its family. A promotion counts if one of its days is checked.
 
 ## Other rules
 - The owner has accepted what README.md gives as the file's layout and the till's rule, and that a loose
@@ -53,10 +55,12 @@ regular price that promotions hide on every checked day, which would be a dearer
   or heavier by more than `--packaging`, or if its regular price for one is no more than that of one of
   the things in it, however deep. The default of 25% lets a case of 24 that was entered as 20 pass, if
   the weights are net.
-- A doubt about a pack's price names the outermost thing inside that fits the rule. Each doubted
-  quantity price or promotion is one problem, and they follow the pack's other doubts, in the order of
-  their lines. A doubted price is still compared as a bulk offer. A pack that can't be priced gets no
-  doubts.
+- A doubt that a pack costs no more than one names the outermost thing inside that fits the rule. Each
+  such quantity price or promotion is one problem, and they follow the doubts above, in line order.
+- A pack's prices at a third of a smaller product's come last, in line order, and skip any price that's
+  already doubted. Each names the smaller product that's dearest per unit, and of equals the one whose
+  price line comes first. A doubt about the pack's count or weight skips no price.
+- A doubted price is still compared as a bulk offer. A pack that can't be priced gets no doubts.
 - Only the price per unit matters, so a pack is compared with smaller packs whose size doesn't divide
   its own. It's never compared with a larger pack, or with another product of the same size.
 - There are no mixed packs. A kit of different products has no unit price, so it's listed as a single.

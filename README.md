@@ -74,6 +74,10 @@ for one of something inside it, however deep. For a quantity price or a promotio
 three or more of that thing, since two for the price of one is a fair offer. A promotion counts if one
 of its days is checked.
 
+So is any other price of a pack that, per base unit, is at most a third of the regular price for one of a
+smaller product with the same single, whether or not that's inside it. That catches a case of 24 at the
+six-pack's price. **A cheap pack passes if nothing smaller has a regular price for one.**
+
 ## Repricing
     tmp/main examples/store.txt --from 2027-01-08 --reprice new.txt
 
@@ -131,6 +135,9 @@ Proved, for every input:
   than that of anything inside it, however deep. So is one whose quantity price, or promotion on a day
   that's checked, is no more than the regular price for one of something that it holds three or more
   of. The report is then never clean.
+- **Cases at a third of the price.** A pack is doubted if it has a price on a checked day that, per base
+  unit, is at most a third of the regular price for one of a smaller product with the same single. The
+  report is then never clean.
 - **Weights.** The test of whether a weight is within the allowed range is exact, and can't overflow.
 - **The verdict.** It's "incomplete" just when a line was left out or there are no products. Otherwise
   it's "clean" just when there's no bad or shared barcode, no case's barcode on a single, no product

@@ -92,7 +92,7 @@ fn is_looser(loose: Offer, bulk: Offer) -> Bool {
 }
 
 // Cross-multiplies, so that nothing is divided or rounded.
-fn is_dearer(bulk: Offer, loose: Offer) -> Bool {
+pub fn is_dearer(bulk: Offer, loose: Offer) -> Bool {
   i128(bulk.centavos) * loose.units > i128(loose.centavos) * bulk.units
 }
 

@@ -1,4 +1,5 @@
 // Finds pack counts that are hard to believe, by their size, the pack's weight or its price.
+import ./bulk
 import ./catalog { Catalog, Price, Product, is_price_of_one }
 import ./days { Period }
 import ./money { Centavos }
@@ -21,6 +22,7 @@ pub type Doubt =
   | wrong_weight(Weighing)
   | priced_as_one(count: Int, inner: Size, centavos: Centavos)
   | offered_as_one(count: Int, inner: Size, offer: Price)  // A quantity price or a promotion.
+  | too_cheap(offer: Offer, smaller: Offer)
 
 // A pack that weighs `grams` is said to hold `count` of the product `inner`.
 pub data Weighing { grams: Positive, count: Positive, inner: Size, grams_each: Positive }
@@ -75,6 +77,14 @@ pub spec fn sells_for_a_third(offers: [Offer], window: Period, offer: Offer) -> 
   }
 }
 
+spec fn doubt_every_third(found: [(Size, Doubt)], offers: [Offer], window: Period) -> Bool {
+  every offer in offers {
+    if sells_for_a_third(offers, window, offer) {
+      any pair in found { pair.0 == offer.product }
+    }
+  }
+}
+
 spec fn is_within_a_third(offer: Offer, other: Offer) -> Bool {
   3 * offer.centavos * other.units <= other.centavos * offer.units
 }
@@ -103,6 +113,9 @@ pub fn doubts(
       any pair in result { pair.0 == price.product }
     }
   }
+
+  // Nor does one that sells for a third of what its goods cost in a smaller size, or less.
+  claim doubt_every_third(result, till.offers(catalog, reductions), window)
 
   prices = catalog.regular_prices_for_one()
   var found = List<(Size, Doubt)>()
@@ -148,7 +161,9 @@ pub fn doubts(
     }
   }
 
-  // The sort is stable, so a pack's offers follow its other doubts, in the order of their lines.
+  doubt_cheap_offers(edit found, till.offers(catalog, reductions), window)
+
+  // The sort is stable, so a pack's doubts stay in the order in which they were found.
   found.sort_by(pair => pair.0)
   found
 }
@@ -157,7 +172,7 @@ pub fn doubts(
 // believe even while a promotion displaces it, so the till isn't asked what it would charge.
 fn is_offer_within(terms: Terms, window: Period) -> Bool {
   period = terms.promotion else return terms.minimum > 1
-  period.first <= window.last and window.first <= period.last
+  period.overlaps(window)
 }
 
 // Two for the price of one is a fair offer, so it takes three or more to raise a doubt.
@@ -185,6 +200,68 @@ fn doubt_offer(
   })
 
   :offered_as_one(count, inner, offer)
+}
+
+// Adds the prices that are far below a smaller product's, apart from those that are already
+// doubted.
+fn doubt_cheap_offers(edit found: List<(Size, Doubt)>, offers: [Offer], window: Period) {
+  claim every pair in old found { found.has(pair) }
+  claim doubt_every_third(found, offers, window)
+
+  doubted = Set.of(found.filter_map(((pack, doubt)) => (pack, try doubt.terms())))
+  prices_for_one = offers
+    .filter(offer => offer.minimum == 1 and offer.promotion is none)
+    .group_by(offer => offer.base)
+
+  for done, offer in offers {
+    invariant every earlier in offers[..done] {
+      if sells_for_a_third(offers, window, earlier) {
+        any pair in found { pair.0 == earlier.product }
+      }
+    }
+
+    if offer.promotion is some(period) and not period.overlaps(window) { continue }
+    family = prices_for_one.get(offer.base) else continue
+    smaller = three_times_dearer(family, offer) else continue
+    if not doubted.has((offer.product, offer.terms())) {
+      found.push((offer.product, :too_cheap(offer, smaller)))
+    }
+  }
+}
+
+// The price that's doubted, if the doubt is about one.
+fn Doubt.terms(self) -> Terms? {
+  match self {
+    :only_one | :above_limit(_) | :wrong_weight(_) => none
+    :priced_as_one(_, _, centavos) => Terms { minimum: 1, centavos, promotion: none }
+    :offered_as_one(_, _, offer) => offer.terms
+    :too_cheap(offer, _) => offer.terms()
+  }
+}
+
+// Returns the first of the smaller products' offers that are dearest per unit, if the pack costs at
+// most a third of that.
+fn three_times_dearer(offers: [Offer], pack: Offer) -> Offer? {
+  claim every offer in offers {
+    if offer.units < pack.units and is_within_a_third(pack, offer) { result is not none }
+  }
+
+  var dearest: Offer? = none
+  for offer in offers {
+    if offer.units >= pack.units or not costs_a_third(pack, offer) { continue }
+    if dearest is some(other) and not bulk.is_dearer(offer, other) { continue }
+    dearest = offer
+  }
+
+  dearest
+}
+
+fn costs_a_third(offer: Offer, other: Offer) -> Bool {
+  claim never panics
+  claim result == is_within_a_third(offer, other)
+
+  // Tripling the left side could overflow. It's a whole number, so dividing the right is as exact.
+  i128(offer.centavos) * other.units <= i128(other.centavos) * offer.units / 3
 }
 
 fn weigh(products: [Product], pack: Size) -> Weighing? {

@@ -41,7 +41,7 @@ test "a pack on a loop isn't weighed" {
 test "a pack shouldn't cost the same as one of the things in it, even on promotion" {
   priced = "{can}\npack;SIX;;;6;CAN\nprice;CAN;1;3,50"
   expect doubts_in([priced, "price;SIX;1;3,50"]) == [:priced_as_one(6, 0, 350)]
-  expect doubts_in([priced, "price;SIX;1;3,51"]) == []
+  expect doubts_in([priced, "price;SIX;1;3,51"]) is [:too_cheap(Offer { line: 4, .. }, _)]
   expect doubts_in([priced, "promo;SIX;1;3,50;2027-01-08;2027-01-08"])
     is [:offered_as_one(6, 0, Price { line: 4, .. })]
 }
@@ -70,7 +70,40 @@ test "a pack that can't be priced has no offer doubted" {
 test "a case at the price of one can is doubted, even if its six-packs aren't sold" {
   priced = "{can}\npack;SIX;;;6;CAN\npack;CASE;;;4;SIX\nprice;CAN;1;3,49"
   expect doubts_in([priced, "price;CASE;1;3,49"]) == [:priced_as_one(24, 0, 349)]
-  expect doubts_in([priced, "price;CASE;1;3,50"]) == []
+  expect doubts_in([priced, "price;CASE;1;3,50"]) is [:too_cheap(Offer { line: 5, .. }, _)]
+}
+
+// The line of each price that's too cheap, and of the one that it's measured against.
+fn cheap_lines(prices: [Str]) -> List<(Int, Int)> {
+  products = "{can}\npack;SIX;;;6;CAN\npack;TWIN;;;6;CAN\npack;CASE;;;24;CAN\nsingle;SALT;Sal"
+  doubts_in([prices.join("\n"), products]).filter_map(doubt => {
+    if doubt is :too_cheap(offer, smaller) { (offer.line, smaller.line) } else { none }
+  })
+}
+
+test "a third of the unit price is doubted, and any more isn't" {
+  expect cheap_lines(["price;CAN;1;3", "price;CASE;{each(1, 5)};24"]) == [(2, 1)]
+  expect cheap_lines(["price;CAN;1;3", "price;CASE;1;24,01"]) == []
+  expect cheap_lines(["price;SIX;1;19,82", "price;CASE;1;26,43", "price;CASE;2;26,42"]) == [(3, 1)]
+}
+
+test "a cheap pack passes if nothing smaller in its family has a regular price for one" {
+  other = each("CAN;2;30", "TWIN;1;90", "CASE;1;900", "SALT;1;30")
+  expect cheap_lines(["price;SIX;1;6", "price;{other}", "promo;CAN;1;30;2027-01-08;2027-01-08"])
+    == []
+}
+
+test "the dearest per unit is named, and of equals the one whose price comes first" {
+  expect cheap_lines(["price;CASE;1;20", "price;SIX;1;18", "price;CAN;1;3"]) == [(1, 2)]
+  expect cheap_lines(["price;CASE;1;20", "price;CAN;1;3", "price;SIX;1;18"]) == [(1, 2)]
+  expect cheap_lines(["price;CASE;1;20", "price;CAN;1;3", "price;SIX;1;18,01"]) == [(1, 3)]
+}
+
+test "the largest prices and sizes are compared exactly" {
+  (most, price) = (Int.max_value(), "92233720368547758,07")
+  lines = "price;A;1;{price}\nprice;B;1;{price}\npack;B;;;{most};CAN"
+  expect cheap_lines([lines, "pack;A;;;{most / 3};CAN"]) == [(2, 1)]
+  expect cheap_lines([lines, "pack;A;;;{each(most / 3 + 1, most - 1)};CAN"]) == []
 }
 
 type Few = Int where 0 <= it <= 4
@@ -144,14 +177,18 @@ fn doubt_by_hand(samples: [Sample], pack: Int) -> List<Doubt> {
   found
 }
 
-fn doubt_offer_by_hand(samples: [Sample], price: Price, window: Period) -> Doubt? {
-  if price.terms.promotion is some(period) {
-    checked_days = List.filled_by(window.last - window.first + 1, at => window.first + at)
-    if not checked_days.any(day => period.first <= day <= period.last) { return none }
-  } else if price.terms.minimum == 1 {
-    return none
-  }
+fn applies_within(price: Price, window: Period) -> Bool {
+  period = price.terms.promotion else return true
+  checked_days = List.filled_by(window.last - window.first + 1, at => window.first + at)
+  checked_days.any(day => period.first <= day <= period.last)
+}
 
+fn is_regular_for_one(price: Price) -> Bool {
+  price.terms.promotion is none and price.terms.minimum == 1
+}
+
+fn doubt_offer_by_hand(samples: [Sample], price: Price) -> Doubt? {
+  if is_regular_for_one(price) { return none }
   for (at, total) in open_by_hand(samples, price.product) {
     if total >= 3 and samples[at].costs_at_least(price.terms.centavos / 100) {
       return :offered_as_one(total, at, price)
@@ -159,6 +196,33 @@ fn doubt_offer_by_hand(samples: [Sample], price: Price, window: Period) -> Doubt
   }
 
   none
+}
+
+// It's none for a pack that doesn't come down to some number of singles.
+fn offer_by_hand(samples: [Sample], price: Price) -> Offer? {
+  Price { line, product, terms } = price
+  (base, units) = if samples[product].holds is none {
+    (product, Positive(1))
+  } else {
+    try open_by_hand(samples, product).last()
+  }
+
+  Terms { minimum, centavos, promotion } = terms
+  Offer { line, product, base, units, minimum, centavos, promotion }
+}
+
+// Every size of pack goes into this many units exactly.
+fn bill_for_lot(offer: Offer) -> Int { 12.pow(4) / offer.units * offer.centavos }
+
+fn doubt_unit_price_by_hand(samples: [Sample], prices: [Price], price: Price) -> Doubt? {
+  offer = try offer_by_hand(samples, price)
+  dearer = prices
+    .filter(other => is_regular_for_one(other))
+    .filter_map(other => offer_by_hand(samples, other))
+    .filter(other => other.base == offer.base and other.units < offer.units)
+    .filter(other => bill_for_lot(other) >= 3 * bill_for_lot(offer))
+
+  :too_cheap(offer, try dearer.min_by(other => (-bill_for_lot(other), other.line)))
 }
 
 test "the doubts are those found by opening each pack by hand" (
@@ -173,10 +237,19 @@ test "the doubts are those found by opening each pack by hand" (
   window = span(checked)
   var expected = List<(Size, Doubt)>()
   for pack in 0..5 {
-    for doubt in doubt_by_hand(samples, pack) { expected.push((pack, doubt)) }
-    for price in catalog.prices.filter(price => price.product == pack) {
-      if doubt_offer_by_hand(samples, price, window) is some(doubt) { expected.push((pack, doubt)) }
+    prices = catalog.prices.filter(price => price.product == pack and applies_within(price, window))
+    var found = doubt_by_hand(samples, pack), believed = List<Price>()
+    is_priced_as_one = found.any(doubt => doubt is :priced_as_one(_, _, _))
+    for price in prices {
+      if doubt_offer_by_hand(samples, price) is some(doubt) {
+        found.push(doubt)
+      } else if not (is_priced_as_one and is_regular_for_one(price)) {
+        believed.push(price)
+      }
     }
+
+    found += believed.filter_map(price => doubt_unit_price_by_hand(samples, catalog.prices, price))
+    for doubt in found { expected.push((pack, doubt)) }
   }
 
   limits = Limits { max_count: 3, packaging_percent: 50 }

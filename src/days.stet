@@ -8,6 +8,10 @@ pub data Period { first: Day, last: Day } where first <= last
 
 pub spec fn Period.has(self, day: Int) -> Bool { @first <= day <= @last }
 
+pub fn Period.overlaps(self, other: Period) -> Bool {
+  @first <= other.last and other.first <= @last
+}
+
 // Reads 2027-01-08, or 08/01/2027 as it's written in Brazil.
 pub fn parse(text: Str) -> Day? {
   date = match text.split('/').list() {

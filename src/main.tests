@@ -124,11 +124,12 @@ test "a promotion at one can's price is doubted if one of its days is checked" w
     promo;FARDO;1;2,99;2027-01-02;2027-01-08
     """
   stdout = """
-    Implausible pack counts (2)
+    Implausible pack counts (3)
       line 2: FARDO (Fardo) holds 6 x LATA, but at R$ 3,49 (line 6) costs no more than one
       line 2: FARDO (Fardo) holds 6 x LATA, but at R$ 2,99 (line 9) costs no more than one
+      line 2: FARDO (Fardo) at R$ 3,50 (line 7) has at most a third of the unit price of LATA (line 3)
 
-    Checked 2 products, at the prices in force from 2027-01-08 to 2027-01-31: 2 problems.
+    Checked 2 products, at the prices in force from 2027-01-08 to 2027-01-31: 3 problems.
 
     """
   expect_problems("--from 2027-01-08 --until 2027-01-31", input, stdout)

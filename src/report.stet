@@ -5,7 +5,7 @@ import ./bulk { Overcharge }
 import ./catalog { Catalog, Product }
 import ./counts
 import ./days { Period }
-import ./money { UnitPrice }
+import ./money { Centavos, UnitPrice }
 import ./nesting
 import ./packs { Reduction }
 import ./reprice { Repriced }
@@ -255,15 +255,20 @@ fn doubtful_counts(
       }
       :priced_as_one(count, inner, centavos) =>
         costs_as_one(count, products[inner], money.format(centavos))
-      :offered_as_one(count, inner, offer) => {
-        price = "{money.format(offer.terms.centavos)} (line {offer.line})"
-        costs_as_one(count, products[inner], price)
+      :offered_as_one(count, inner, offer) =>
+        costs_as_one(count, products[inner], price_on_line(offer.terms.centavos, offer.line))
+      :too_cheap(offer, smaller) => {
+        price = price_on_line(offer.centavos, offer.line)
+        other = "{products[smaller.product].code} (line {smaller.line})"
+        "at {price} has at most a third of the unit price of {other}"
       }
     }
 
     about(products[pack], reason)
   })
 }
+
+fn price_on_line(centavos: Centavos, line: Int) -> Text { "{money.format(centavos)} (line {line})" }
 
 fn costs_as_one(count: Int, inner: Product, price: Str) -> Text {
   "holds {count} x {inner.code}, but at {price} costs no more than one"

@@ -48,14 +48,15 @@ test "a promotion's cut is measured from the original price, and not the new reg
 }
 
 test "a pack that would be doubted at its new price comes last" {
-  lines = "price;CAN;1;3\nprice;SIX;1;3,60\npromo;CAN;1;0,50;1970-01-05;1970-01-05"
-  expect_left_alone(repriced([lines]), :would_be_doubted)
+  // The six-pack would cost as much as one can, or a third of six.
+  lines = "price;CAN;1;3\nprice;SIX;1;7\npromo;CAN;1;{each("0,50", "1")};1970-01-05;1970-01-05"
+  expect_left_alone(repriced([lines], 60), :would_be_doubted)
   expect_left_alone(repriced([lines], 10), :falls_by_over(10))
 }
 
 test "a new price is doubted against the new price of what's inside it" {
   // The case goes down to 24,00 in quantity, which is below the six-pack's old price.
-  lines = "pack;CASE;;;4;SIX\nprice;CAN;1;1\nprice;SIX;1;25\nprice;CASE;1;26\nprice;CASE;2;26"
+  lines = "pack;CASE;;;4;SIX\nprice;CAN;1;1\nprice;SIX;1;25\nprice;CASE;1;34\nprice;CASE;2;34"
   expect repriced([lines], 100).new_prices() == [600, 2400, 2400]
 }
 
@@ -66,8 +67,8 @@ test "the price that ends in 9 is the one whose cut is measured" {
 }
 
 test "the price that ends in 9 is the one that's doubted" {
-  lines = "price;CAN;1;2,99\nprice;SIX;1;3,60\npromo;CAN;1;0,50;1970-01-05;1970-01-05"
-  expect repriced([lines]).new_prices() == [300]
+  lines = "price;CAN;1;3\nprice;SIX;1;7\npromo;CAN;1;1,01;1970-01-05;1970-01-05"
+  expect repriced([lines]).new_prices() == [606]
   expect_left_alone(repriced([lines], ending: :nine), :would_be_doubted)
 }
 

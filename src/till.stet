@@ -4,7 +4,7 @@ import ./days { Day, Period }
 import ./money { Centavos }
 import ./nesting
 import ./packs { Reduction }
-import ./records { Positive }
+import ./records { Positive, Terms }
 
 // A price for a product that reduces to `units` of the single `base`.
 pub data Offer {
@@ -175,6 +175,10 @@ pub fn tiers(all: [Offer], day: Day) -> List<Tier> {
   }
 
   found
+}
+
+pub fn Offer.terms(self) -> Terms {
+  Terms { minimum: @minimum, centavos: @centavos, promotion: @promotion }
 }
 
 fn Offer.applies_on(self, day: Day) -> Bool {
