@@ -331,6 +331,30 @@ test "a case is doubted at about the price of one can, or of a six-pack" with sc
   expect_problems("--from 2027-01-08", store, stdout)
 }
 
+test "a promotion above the regular price is listed, unless lower ones hide it" with scenarios {
+  store = """
+    single;LATA;Lata;
+    price;LATA;1;3,49
+    promo;LATA;1;29,90;2027-01-08;2027-01-10
+    promo;LATA;1;3,49;2027-01-11;2027-01-11
+    promo;LATA;1;9,00;2027-01-01;2027-01-07
+    promo;LATA;1;3,99;2027-01-15;2027-01-16
+    promo;LATA;1;2,99;2027-01-15;2027-01-15
+    promo;LATA;1;3,19;2027-01-16;2027-01-17
+    promo;LATA;1;3,50;2027-01-17;2027-01-18
+
+    """
+  stdout = """
+    Promotions dearer than the regular price (2)
+      line 3: LATA (Lata) at R$ 29,90, against R$ 3,49 (line 2)
+      line 9: LATA (Lata) at R$ 3,50, against R$ 3,49 (line 2)
+
+    Checked 1 product, at the prices in force from 2027-01-08 on: 2 problems.
+
+    """
+  expect_problems("--from 2027-01-08", store, stdout)
+}
+
 // Runs the tool on store.txt, which has to be left as it was, and returns the new file's text.
 fn expect_repriced(options: Str, store: Str, expected: CommandResult) -> Text? {
   write_file("store.txt", store)
@@ -759,6 +783,33 @@ test "a pack at a third of the unit price keeps its family from being repriced" 
     """
   with_tool(() => {
     expect expect_repriced("", store, CommandResult { exit_code: 1, stdout }) == store
+  })
+}
+
+test "a dearer promotion isn't repriced, and is listed by the new file's prices" with scenarios {
+  store = """
+    single;LATA;Lata;
+    pack;FARDO;Fardo;;6;LATA
+    price;LATA;1;3,00
+    price;FARDO;1;19,80
+    promo;FARDO;1;19,00;2027-01-10;2027-01-12
+    promo;LATA;1;29,90;2027-01-20;2027-01-20
+
+    """
+  stdout = """
+    New prices (2)
+      line 4: FARDO (Fardo) at R$ 18,00 buying 1 or more (was R$ 19,80)
+      line 7: FARDO (Fardo) at R$ 18,00 buying 1 or more (was R$ 19,00) from 2027-01-10 to 2027-01-12
+
+    Promotions dearer than the regular price (1)
+      line 6: LATA (Lata) at R$ 29,90, against R$ 3,00 (line 3)
+
+    Checked 2 products, at the prices in force from 2027-01-08 on: 1 problem.
+
+    """
+  with_tool(() => {
+    expect expect_repriced("", store, CommandResult { exit_code: 1, stdout })
+      == store.replace("19,80", "18,00") + "promo;FARDO;1;18,00;2027-01-10;2027-01-12\n"
   })
 }
 
