@@ -8,6 +8,7 @@ import ./days { Period }
 import ./money { Centavos, UnitPrice }
 import ./nesting
 import ./packs { Reduction }
+import ./promotions
 import ./reprice { Repriced }
 import ./schedule { Dated }
 import ./till
@@ -81,6 +82,11 @@ pub fn check(catalog: Catalog, limits: counts.Limits, window: Period) -> Report 
   claim if result.verdict == :clean {
     offers = till.offers(catalog, packs.reduce(catalog.products))
     every offer in offers { not counts.sells_for_a_third(offers, window, offer) }
+  }
+
+  // Nor does a promotion that the till charges in place of a lower regular price for its minimum.
+  claim if result.verdict == :clean {
+    promotions.never_overcharge(till.offers(catalog, packs.reduce(catalog.products)), window)
   }
 
   reductions = packs.reduce(catalog.products)
