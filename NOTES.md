@@ -33,6 +33,8 @@ regular price that promotions hide on every checked day, which would be a dearer
 15. A file in which a single has a case's barcode never gets a clean report.
 16. Nor does one in which a pack's price, per base unit, is at most a third of the regular price for one
     of a smaller product in its family. A promotion counts if one of its days is checked.
+17. Nor does one in which, on a checked day, the till charges a promotion that's above the regular price
+    for the same product and minimum.
 
 ## Other rules
 - The owner has accepted what README.md gives as the file's layout and the till's rule, and that a loose
@@ -73,6 +75,9 @@ regular price that promotions hide on every checked day, which would be a dearer
   `0abcd00000eK` if it's 4, and otherwise `0abcde0000fK`. A mistyped EAN-8 can get that advice too. The
   two forms don't count as a shared barcode.
 - A store's own short codes, and words such as SEM GTIN, are bad barcodes. Leave those lines out.
+- Each case barcode on a single, and each promotion above its regular price, is one problem, in line
+  order. It counts again if it's also shared, or a dearer bulk offer. Equal promotions don't hide each
+  other, and those of a pack that can't be priced aren't listed.
 - A dearer price counts as one problem, however many prices undercut it.
 - Unit prices are shown cut off and not rounded, and end in `...` if they have more digits.
 - "Not repriced" lists only families that have a dearer offer. A family is repriced in full, so a

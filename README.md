@@ -2,8 +2,8 @@
 
 `packcheck` reads a store's product file before it goes to the tills. It lists bad check digits,
 shared barcodes, case barcodes on singles, products that scan with no price, packs that contain
-themselves, implausible pack counts, and the quantities and dates at which buying in bulk costs more
-than buying loose.
+themselves, implausible pack counts, promotions dearer than the regular price, and the quantities and
+dates at which buying in bulk costs more than buying loose.
 
     stet build
     tmp/main examples/store.txt --from 2027-01-08
@@ -69,6 +69,10 @@ It needn't be the price that the till would charge for that many in one sale. If
 4,00 from 6 up, a case of 12 at 42,00 is listed against the 3,00, though twelve cans at once cost
 48,00. The 4,00 is listed too.
 
+A promotion is listed if it's above the regular price for the same product and minimum, and on some
+checked day it applies and no lower promotion with that minimum does. That neither causes nor stops
+repricing, and the report on a new file goes by that file's prices.
+
 A pack's price is also listed, under "Implausible pack counts", if it's no more than the regular price
 for one of something inside it, however deep. For a quantity price or a promotion, the pack has to hold
 three or more of that thing, since two for the price of one is a fair offer. A promotion counts if one
@@ -131,6 +135,9 @@ Proved, for every input:
 - **Bills.** If the same goods ring up for less in one sale of a smaller pack, the dearer price is
   found. When one is found, the same goods do cost less at the looser price, bought in lots of its
   minimum, if those lots add up exactly. That may take several sales.
+- **Dearer promotions.** A promotion is found just when it's above the regular price for its product and
+  minimum, and is the lowest promotion with that minimum on a checked day, unless its pack can't be
+  priced. So with a clean report, the till charges no such promotion on a checked day.
 - **Cases priced as one.** A pack that can be priced is doubted if its regular price for one is no more
   than that of anything inside it, however deep. So is one whose quantity price, or promotion on a day
   that's checked, is no more than the regular price for one of something that it holds three or more
@@ -141,8 +148,8 @@ Proved, for every input:
 - **Weights.** The test of whether a weight is within the allowed range is exact, and can't overflow.
 - **The verdict.** It's "incomplete" just when a line was left out or there are no products. Otherwise
   it's "clean" just when there's no bad or shared barcode, no case's barcode on a single, no product
-  with a barcode and no regular price for one, no pack that can't be priced, no dearer bulk offer, and
-  no pack that the checker doubts.
+  with a barcode and no regular price for one, no pack that can't be priced, no dearer promotion or bulk
+  offer, and no pack that the checker doubts.
 - **The exit code.** Once the options are accepted, it's 2 unless the file was read to its end and the
   whole report was printed. Then it's the code of that report's verdict. With `--reprice`, a complete
   check reports on the new file, or exits with 2 and no report if that can't be saved.

@@ -19,13 +19,13 @@ table Good | base: Str | units: Int {
 }
 
 const products = """
-  single;can;Can
-  pack;two;;;2;can
-  pack;twin;;;2;can
-  pack;three;;;3;can
-  pack;crate;;;3;two
-  single;salt;Salt
-  pack;sack;;;2;salt
+  single;can;x
+  pack;two;x;;2;can
+  pack;twin;x;;2;can
+  pack;three;x;;3;can
+  pack;crate;x;;3;two
+  single;salt;x
+  pack;sack;x;;2;salt
   """
 
 type Minimum = Int where 1 <= it <= 4
@@ -45,8 +45,12 @@ type Sighting = (Int, Int, Int, Int)
 
 fn Tag.centavos(self) -> Int { 100 * @good.units + @offset }
 
+fn Tag.reais(self) -> Text { "{@centavos() / 100},{(@centavos() % 100).zero_pad(2)}" }
+
+fn Tag.competes_with(self, other: Tag) -> Bool { @good == other.good and @minimum == other.minimum }
+
 fn Tag.line(self) -> Text {
-  terms = "{@good.name};{@minimum};{@centavos() / 100},{(@centavos() % 100).zero_pad(2)}"
+  terms = "{@good.name};{@minimum};{@reais()}"
   (a, b) = @dates else return "price;{terms}"
   "promo;{terms};1970-01-0{min(a, b)};1970-01-0{max(a, b)}"
 }
@@ -54,10 +58,7 @@ fn Tag.line(self) -> Text {
 // A second regular price for a quantity is a bad line, which the checker leaves out.
 fn is_repeat(tags: [Tag], at: Int) -> Bool {
   tag = tags[at]
-  tag.dates is none
-    and tags[..at].any(
-      other => other.dates is none and other.good == tag.good and other.minimum == tag.minimum
-    )
+  tag.dates is none and tags[..at].any(other => other.dates is none and other.competes_with(tag))
 }
 
 fn ring_up(tags: [Tag], good: Good, quantity: Int, date: Int) -> Int? {
@@ -174,10 +175,47 @@ fn read_report(text: Str) -> List<Sighting> {
   seen
 }
 
+fn printed(tags: [Tag], a: Date, b: Date) -> Text {
+  limits = counts.Limits { max_count: 1000, packaging_percent: 25 }
+  report.check(load(tags), limits, Period { first: min(a, b) - 1, last: max(a, b) - 1 }).text
+}
+
 test "the report prints just what the shopper finds" (tags: Tags, a: Date, b: Date) {
   var expected = List<Sighting>()
   for date in min(a, b)..=max(a, b) { expected.append(shop(tags, date)) }
-  limits = counts.Limits { max_count: 1000, packaging_percent: 25 }
-  printed = report.check(load(tags), limits, Period { first: min(a, b) - 1, last: max(a, b) - 1 })
-  expect read_report(printed.text).sorted() == expected.sorted()
+  expect read_report(printed(tags, a, b)).sorted() == expected.sorted()
+}
+
+fn Tag.is_promotion_on(self, date: Int) -> Bool {
+  @dates is some((a, b)) and min(a, b) <= date <= max(a, b)
+}
+
+// What the report should say of this tag, if it's a promotion that's dearer than its regular price.
+fn complaint(tags: [Tag], at: Int, dates: [Int]) -> Text? {
+  tag = tags[at]
+  regular = try tags.find_where(other => other.competes_with(tag) and other.dates is none)
+  lower = tags.filter(other => other.competes_with(tag) and other.centavos() < tag.centavos())
+  is_charged = dates.any(date => {
+    tag.is_promotion_on(date) and not lower.any(other => other.is_promotion_on(date))
+  })
+
+  if not is_charged or tag.centavos() <= tags[regular].centavos() { return none }
+  product = "{tag.good.name} (x)"
+  against = "R$ {tags[regular].reais()} (line {regular + 1})"
+  "  line {at + 1}: {product} at R$ {tag.reais()}, against {against}"
+}
+
+test "the dearer promotions are those that the shopper finds" (drawn: Tags, a: Date, b: Date) {
+  // Promotions seldom hide each other unless they're crowded onto one product and minimum.
+  tags = if each(false, true) {
+    drawn.map(tag => Tag { ..tag, good: :can, minimum: 1 })
+  } else {
+    drawn
+  }
+
+  dates = List.filled_by((a - b).abs() + 1, at => min(a, b) + at)
+  expected = List.filled_by(tags.size, at => complaint(tags, at, dates)).filter_map(line => line)
+  text = printed(tags, a, b)
+  section = text.cut_text("Promotions dearer than the regular price ").1 else "(0)"
+  expect section.cut_text("\n\n").0 == (["({expected.size})"] + expected).join("\n")
 }

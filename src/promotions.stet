@@ -2,6 +2,8 @@
 import ./days { Period }
 import ./till { Offer }
 
+pub data Dearer { promotion: Offer, regular: Offer }
+
 // It's a promotion, and costs more than this regular price for the same product and minimum.
 pub spec fn is_above(offer: Offer, regular: Offer) -> Bool {
   offer.promotion is not none
@@ -21,5 +23,121 @@ pub spec fn never_overcharge(offers: [Offer], window: Period) -> Bool {
         }
       }
     }
+  }
+}
+
+// It applies on this day, and no lower promotion for its product and minimum does.
+pub spec fn is_lowest_on(offers: [Offer], offer: Offer, day: Int) -> Bool {
+  till.is_open(offer, day) and every rival in offers {
+    not (rival.promotion is not none
+      and rival.product == offer.product
+      and rival.minimum == offer.minimum
+      and rival.centavos < offer.centavos
+      and till.is_open(rival, day))
+  }
+}
+
+pub spec fn is_dearer(offers: [Offer], window: Period, offer: Offer, regular: Offer) -> Bool {
+  is_above(offer, regular)
+    and any day in window.first..=window.last { is_lowest_on(offers, offer, day) }
+}
+
+pub spec fn none_is_dearer(offers: [Offer], window: Period) -> Bool {
+  every offer in offers {
+    every regular in offers { not is_dearer(offers, window, offer, regular) }
+  }
+}
+
+pub spec fn are_true(found: [Dearer], offers: [Offer], window: Period) -> Bool {
+  every pair in found {
+    offers.has(pair.promotion)
+      and offers.has(pair.regular)
+      and is_dearer(offers, window, pair.promotion, pair.regular)
+  }
+}
+
+pub spec fn has_all_above(
+  found: [Dearer],
+  offers: [Offer],
+  window: Period,
+  regular: Offer,
+) -> Bool {
+  every offer in offers {
+    if is_dearer(offers, window, offer, regular) {
+      any pair in found { pair.promotion == offer and pair.regular == regular }
+    }
+  }
+}
+
+// Returns them in the order of their lines.
+pub fn dearer(offers: [Offer], window: Period) -> List<Dearer> {
+  // Nothing is listed that isn't so, and nothing is missed.
+  claim are_true(result, offers, window)
+  claim every regular in offers { has_all_above(result, offers, window, regular) }
+
+  checked = offers
+    .filter(offer => offer.promotion is some(period) and period.overlaps(window))
+    .group_by(offer => (offer.product, offer.minimum))
+
+  var found = List<Dearer>()
+  for done, regular in offers {
+    invariant are_true(found, offers, window)
+    invariant every earlier in offers[..done] { has_all_above(found, offers, window, earlier) }
+
+    if regular.promotion is not none { continue }
+    rivals = checked.get((regular.product, regular.minimum)) else continue
+    proof only_rivals_matter(offers, rivals, window, regular)
+    found.append(dearer_than(regular, rivals, window))
+  }
+
+  found.sort_by(pair => pair.promotion.line)
+  found
+}
+
+// It's a promotion with a day in the window, for the same product and minimum.
+spec fn is_rival(offer: Offer, other: Offer, window: Period) -> Bool {
+  offer.product == other.product
+    and offer.minimum == other.minimum
+    and offer.promotion is some(period)
+    and period.overlaps(window)
+}
+
+fn dearer_than(regular: Offer, rivals: [Offer], window: Period) -> List<Dearer> {
+  proved require regular.promotion is none
+  proved require every rival in rivals { is_rival(rival, regular, window) }
+  claim every pair in result {
+    pair.regular == regular
+      and rivals.has(pair.promotion)
+      and is_dearer(rivals, window, pair.promotion, regular)
+  }
+
+  claim has_all_above(result, rivals, window, regular)
+
+  rivals
+    .filter(offer => offer.centavos > regular.centavos and is_ever_lowest(offer, rivals, window))
+    .map(promotion => Dearer { promotion, regular })
+}
+
+fn is_ever_lowest(offer: Offer, rivals: [Offer], window: Period) -> Bool {
+  proved require every rival in rivals { is_rival(rival, offer, window) }
+  claim result == any day in window.first..=window.last { is_lowest_on(rivals, offer, day) }
+
+  period = offer.promotion else panic("only promotions have rivals")
+  checked = Period { first: max(period.first, window.first), last: min(period.last, window.last) }
+  lower =
+    rivals.filter_map(rival => if rival.centavos < offer.centavos { rival.promotion } else { none })
+  day = checked.day_outside(lower) else return false
+  prove is_lowest_on(rivals, offer, day)
+  true
+}
+
+proof fn only_rivals_matter(offers: [Offer], rivals: [Offer], window: Period, regular: Offer) {
+  require every offer: Offer {
+    rivals.has(offer) == (offers.has(offer) and is_rival(offer, regular, window))
+  }
+
+  claim every offer in offers {
+    is_dearer(offers, window, offer, regular)
+      == (rivals.has(offer) and is_dearer(rivals, window, offer, regular))
   }
 }

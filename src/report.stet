@@ -8,7 +8,7 @@ import ./days { Period }
 import ./money { Centavos, UnitPrice }
 import ./nesting
 import ./packs { Reduction }
-import ./promotions
+import ./promotions { Dearer }
 import ./reprice { Repriced }
 import ./schedule { Dated }
 import ./till
@@ -68,6 +68,7 @@ pub fn check(catalog: Catalog, limits: counts.Limits, window: Period) -> Report 
         and has_no_loop(catalog.products)
         and (every reduction in reduced { reduction is not none })
         and counts.doubts(catalog, reduced, limits, window).size == 0
+        and promotions.none_is_dearer(till.offers(catalog, reduced), window)
         and schedule.are_fair(till.offers(catalog, reduced), window))
   }
 
@@ -107,6 +108,10 @@ pub fn check(catalog: Catalog, limits: counts.Limits, window: Period) -> Report 
     Section {
       title: "Implausible pack counts",
       findings: doubtful_counts(catalog, reductions, limits, window),
+    },
+    Section {
+      title: "Promotions dearer than the regular price",
+      findings: dearer_promotions(catalog, reductions, window),
     },
     Section {
       title: "Bulk offers dearer than loose items",
@@ -278,6 +283,19 @@ fn price_on_line(centavos: Centavos, line: Int) -> Text { "{money.format(centavo
 
 fn costs_as_one(count: Int, inner: Product, price: Str) -> Text {
   "holds {count} x {inner.code}, but at {price} costs no more than one"
+}
+
+fn dearer_promotions(catalog: Catalog, reductions: [Reduction?], window: Period) -> List<Finding> {
+  proved require packs.are_right(catalog.products, reductions)
+  claim (result.size == 0) == promotions.none_is_dearer(till.offers(catalog, reductions), window)
+
+  promotions.dearer(till.offers(catalog, reductions), window).map(dearer => {
+    Dearer { promotion, regular } = dearer
+    product = label(catalog.products[promotion.product])
+    price = money.format(promotion.centavos)
+    against = price_on_line(regular.centavos, regular.line)
+    Finding { headline: "line {promotion.line}: {product} at {price}, against {against}" }
+  })
 }
 
 // Gives one finding for each price that needs a look, with everything that undercuts it.

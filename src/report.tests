@@ -139,6 +139,26 @@ test "implausible counts are listed with the evidence" {
     ]
 }
 
+test "a dearer promotion comes between the doubts and the bulk offers, where it may be too" {
+  expect findings([
+    "single;CAN;Lata",
+    "pack;ONE;Fardo;;1;CAN",
+    "price;CAN;1;3,49",
+    "price;CAN;6;3,20",
+    "promo;CAN;6;29,90;2027-01-08;9999-12-31",
+  ])
+    == [
+      "Implausible pack counts (1)",
+      "  line 2: ONE (Fardo) has a count of 1",
+      "Promotions dearer than the regular price (1)",
+      "  line 5: CAN (Lata) at R$ 29,90, against R$ 3,20 (line 4)",
+      "Bulk offers dearer than loose items (1)",
+      "  line 5: CAN (Lata) at R$ 29,90 for 1 unit",
+      "    buying 6 or more costs R$ 29,90 a unit, against R$ 3,49 in 1 x CAN (line 3)",
+      "      from 2027-01-08 on",
+    ]
+}
+
 test "a dearer offer is listed once, with each price that undercuts it" {
   expect findings([
     "single;CAN;Lata",
@@ -164,7 +184,8 @@ test "a dearer offer is listed once, with each price that undercuts it" {
 }
 
 test "a pack that contains itself is never priced" {
-  expect findings(["pack;A;Fardo;;6;A", "price;A;1;3", "price;A;2;4"]) == [
+  promotion = "promo;A;1;5;2027-01-08;2027-01-08"
+  expect findings(["pack;A;Fardo;;6;A", "price;A;1;3", "price;A;2;4", promotion]) == [
     "Packs that contain themselves (1)",
     "  line 1: A (Fardo) contains itself, so it isn't priced: A > A",
   ]
