@@ -813,6 +813,59 @@ test "a dearer promotion isn't repriced, and is listed by the new file's prices"
   })
 }
 
+const store_with_later_promotions = """
+  single;LATA;Lata;
+  pack;FARDO;Fardo;;6;LATA
+  pack;CAIXA;Caixa;;4;FARDO
+  price;LATA;1;3,49
+  price;LATA;12;3,25
+  price;FARDO;1;19,80
+  price;CAIXA;1;76,80
+  promo;FARDO;1;17,40;2027-01-15;2027-01-17
+  promo;FARDO;1;19,50;2027-01-20;2027-01-21
+  promo;FARDO;1;16,00;2027-01-01;2027-01-07
+
+  """
+
+test "a new regular price doesn't take a promotion away after --until" with scenarios {
+  store = store_with_later_promotions
+  stdout = """
+    New prices (2)
+      line 11: FARDO (Fardo) at R$ 19,50 buying 2 or more (was R$ 19,80)
+      line 12: FARDO (Fardo) at R$ 17,40 buying 2 or more (was R$ 17,40) from 2027-01-15 to 2027-01-17
+
+    Checked 3 products, at the prices in force on 2027-01-08: 0 problems.
+
+    """
+  with_tool(() => {
+    expect expect_repriced("--until 2027-01-08", store, CommandResult { stdout })
+      == store + "price;FARDO;2;19,50\npromo;FARDO;2;17,40;2027-01-15;2027-01-17\n"
+  })
+}
+
+test "a promotion that's kept after --until ends in 9, and shares a line" with scenarios {
+  store = store_with_later_promotions
+  stdout = """
+    New prices (3)
+      line 11: FARDO (Fardo) at R$ 19,49 buying 2 or more (was R$ 19,80)
+      line 12: FARDO (Fardo) at R$ 17,39 buying 2 or more (was R$ 17,40) from 2027-01-15 to 2027-01-17
+      line 13: CAIXA (Caixa) at R$ 69,49 buying 1 or more (was R$ 76,80) on 2027-01-15
+
+    Checked 3 products, at the prices in force from 2027-01-08 to 2027-01-15: 0 problems.
+
+    """
+  added = """
+    price;FARDO;2;19,49
+    promo;FARDO;2;17,39;2027-01-15;2027-01-17
+    promo;CAIXA;1;69,49;2027-01-15;2027-01-15
+
+    """
+  with_tool(() => {
+    expect expect_repriced("--nines --until 2027-01-15", store, CommandResult { stdout })
+      == store + added
+  })
+}
+
 const incomplete = "packcheck: nothing was written, since the check is incomplete\n"
 
 test "an incomplete check gets the usual report, and nothing is written" with scenarios {
