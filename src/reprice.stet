@@ -40,6 +40,13 @@ pub fn run(
   claim result.passes_audit(original, window)
   claim every change in result.file.changes { cuts.has_ending(change.cut.terms.centavos, ending) }
 
+  // From the first checked day on, nothing costs more than before, or loses its price.
+  claim audit.are_honored(
+    till.offers(original, packs.reduce(original.products)),
+    till.offers(result.catalog, packs.reduce(result.catalog.products)),
+    Period { first: window.first, last: days.end_of_time },
+  )
+
   chosen = plan(original, limits, window, max_cut, ending)
   new = rewrite.with_cuts(file, original.products, chosen.cuts)
   repriced = Repriced {

@@ -36,6 +36,7 @@ data Tag { good: Good, minimum: Int, centavos: Int, dates: (Int, Int)?, was: Int
 
 const most_quantity = 6
 const day_with_no_promotions = 0
+const day_after_promotions = 7
 const limits = counts.Limits { max_count: 1000, packaging_percent: 25 }
 
 // Leaves out a second regular price for a quantity, which would make the check incomplete.
@@ -219,7 +220,7 @@ fn clerk(original: [Tag], dates: [Int], max_cut: Int, ending: Ending) -> (Text, 
     (Int(tag.good), tag.dates is not none, tag.minimum, tag.dates?.0 else 0)
   })
 
-  expect_no_rise(original, tags, dates)
+  expect_no_rise(original, tags, dates[0])
   var prices = List<Text>()
   for at, tag in tags {
     if tag.was is some(was) { prices.push(tag.describe(Good.all.size + at + 1, was)) }
@@ -228,8 +229,8 @@ fn clerk(original: [Tag], dates: [Int], max_cut: Int, ending: Ending) -> (Text, 
   (file_of(tags), section("New prices", prices) + section("Not repriced", left_alone))
 }
 
-fn expect_no_rise(original: [Tag], tags: [Tag], dates: [Int]) {
-  for date in dates {
+fn expect_no_rise(original: [Tag], tags: [Tag], first_date: Int) {
+  for date in first_date..=day_after_promotions {
     for (good, quantity) in purchases("can") + purchases("salt") {
       was = ring_up(original, good, quantity, date) else continue
       expect ring_up(tags, good, quantity, date) is some(price) and price <= was
@@ -237,7 +238,7 @@ fn expect_no_rise(original: [Tag], tags: [Tag], dates: [Int]) {
   }
 }
 
-test "the new file and its changes are the clerk's" (draws: Draws, a: Date, b: Date, cut: Percent) {
+fn expect_as_clerk(draws: [Draw], a: Date, b: Date, cut: Percent) {
   tags = tags_from(draws)
   file = file_of(tags)
   dates = List.filled_by((a - b).abs() + 1, at => min(a, b) + at)
@@ -248,4 +249,21 @@ test "the new file and its changes are the clerk's" (draws: Draws, a: Date, b: D
     expect repriced.file.bytes.utf8() == new_file
     expect report.changes(repriced) == sections
   }
+}
+
+test "the new file and its changes are the clerk's" (draws: Draws, a: Date, b: Date, cut: Percent) {
+  expect_as_clerk(draws, a, b, cut)
+}
+
+// Few drawn stores have a new regular price at a minimum that a promotion would have covered.
+test "they're the clerk's where a new quantity price meets promotions" (
+  draws: Draws,
+  a: Date,
+  b: Date,
+  cut: Percent,
+) {
+  can = Draw { good: :can, minimum: 4, level: 0, offset: 0, dates: none }
+  pack = Draw { ..can, good: :two, minimum: 1, offset: 2 }
+  crowded = draws.map(draw => if draw.dates is none { draw } else { Draw { ..draw, good: :two } })
+  expect_as_clerk([can, pack] + crowded, a, b, cut)
 }
