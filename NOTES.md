@@ -26,8 +26,8 @@ regular price that promotions hide on every checked day, which would be a dearer
 10. Eight digits pass only as an EAN-8, and a barcode that the report says to write does pass.
 11. On the checked days, a repriced file has no dearer bulk offer outside the families under "Not
     repriced".
-12. On a checked day, no quantity of any product costs more in a repriced file than before, or loses
-    its price.
+12. From the first checked day on, even after `--until`, no quantity of any product costs more in a
+    repriced file than before, or loses its price.
 13. Nothing is ever overwritten. Nothing is written without `--reprice`, or if the check is incomplete.
 14. With `--nines`, every new price of R$ 0,09 or more ends in 9.
 15. A file in which a single has a case's barcode never gets a clean report.
@@ -89,6 +89,8 @@ regular price that promotions hide on every checked day, which would be a dearer
   the sharing of a line by consecutive days all go by the moved price.
 - A promotion that's only added to keep an old one's price at a higher quantity is a new price too, so
   `--nines` makes it 17,39 where the old one is 17,40.
+- A promotion that's added after `--until` counts for `--max-cut`, and shares a line with consecutive
+  days, checked or not. Like any promotion, it's only doubted if one of its days is checked.
 - If NEW already exists, that's said before the product file is read, so there's no report even if the
   check would be incomplete. If NEW was written and then the report can't be printed, NEW stays.
 - A replaced line keeps any byte-order mark that it began with. A last line with no ending gets one if

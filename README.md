@@ -102,9 +102,10 @@ quantities, larger packs and promotions are worked out from the moved price, and
 counts for `--max-cut` and for doubts. A new price below 0,09 isn't moved, and a price that needs no
 change stays, whatever it ends in.
 
-**A new regular price also affects days that weren't checked.** It has no dates, and on those days it
-can even raise a bill: 19,50 from 2 up takes over from a promotion of 17,40 from 1 up. On checked days
-that's put right by another promotion, so check all the days on which the file will be used.
+**A new regular price also affects days that weren't checked.** It has no dates, so 19,50 from 2 up
+would take over from a promotion of 17,40 from 1 up. From the first checked day on, that's put right by
+another promotion, of 17,40 from 2 up. Before that day it can raise a bill, and after `--until` nothing
+else is mended, so check all the days on which the file will be used.
 
 So that a typo doesn't spread, a whole family is left as it was, for the first of these that applies:
 a pack is doubted, a price would fall from its "was" by more than `--max-cut`, or a pack would be
@@ -190,10 +191,10 @@ Only tested:
 Checked at run time:
 - A unit price that's printed as dearer than another really is.
 - On the checked days, a repriced file has no dearer bulk offer outside the families under "Not
-  repriced", and no quantity of a priceable product costs more than before or loses its price. The new
-  bytes are read back and audited on every run, before they're saved. The audit is proved to pass only
-  if both rules hold, and otherwise the run stops with 101 and writes nothing. That the new prices
-  always pass is only tested.
+  repriced". From the first of them on, even after `--until`, no quantity of a priceable product costs
+  more than before or loses its price. The new bytes are read back and audited on every run, before
+  they're saved. The audit is proved to pass only if both rules hold, and otherwise the run stops with
+  101 and writes nothing. That the new prices always pass is only tested.
 
 A file of a million lines, with 300,000 products, takes about 1.5 seconds and 300 MB. For one single
 and its packs, the time grows with the square of the number of prices that apply at once, times the

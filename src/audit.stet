@@ -64,7 +64,7 @@ pub fn passes(original: Catalog, new: Catalog, window: Period, left_alone: Set<S
     new.bad_lines.size == 0
       and new.products == original.products
       and are_fair_outside(after, window, left_alone)
-      and are_honored(before, after, window)
+      and are_honored(before, after, Period { first: window.first, last: days.end_of_time })
   }
 
   before = till.offers(original, packs.reduce(original.products))
@@ -72,7 +72,7 @@ pub fn passes(original: Catalog, new: Catalog, window: Period, left_alone: Set<S
   new.bad_lines.is_empty()
     and new.products == original.products
     and is_only_dearer_in(after, window, left_alone)
-    and has_no_rise(before, after, window)
+    and has_no_rise(before, after, Period { first: window.first, last: days.end_of_time })
 }
 
 fn is_only_dearer_in(offers: [Offer], window: Period, singles: Set<Size>) -> Bool {
@@ -103,6 +103,7 @@ fn has_no_rise(before: [Offer], after: [Offer], window: Period) -> Bool {
 fn product_has_no_rise(before: [Offer], after: [Offer], window: Period) -> Bool {
   claim if result { are_honored(before, after, window) }
 
+  if before == after { return true }
   schedule.steady_periods(before + after, window)
     .all(period => { has_no_rise_on(before, after, period.first) })
 }

@@ -24,9 +24,11 @@ test "a price that rises or is lost doesn't pass" {
   expect not accepts("price;CAN;1;3", "promo;CAN;1;3;1970-01-08;1970-01-19")
 }
 
-test "a rise counts on checked days, and no others" {
+test "a rise counts from the first checked day on, even after the last" {
   expect not accepts("price;CAN;1;3", "price;CAN;1;3\npromo;CAN;1;4;1970-01-20;1970-01-31")
-  expect accepts("price;CAN;1;3", "price;CAN;1;3\npromo;CAN;1;4;1970-01-21;1970-01-31")
+  expect not accepts("price;CAN;1;3", "price;CAN;1;3\npromo;CAN;1;4;1970-01-21;1970-01-31")
+  expect not accepts("price;CAN;1;3", "price;CAN;1;3\npromo;CAN;1;4;9999-12-31;9999-12-31")
+  expect accepts("price;CAN;1;3", "price;CAN;1;3\npromo;CAN;1;4;1970-01-01;1970-01-07")
 }
 
 test "a line that doesn't read back, or another product, doesn't pass" {

@@ -17,6 +17,9 @@ pub data Cut {
 // From this quantity up, a product is undercut at any price above `centavos`.
 data Ceiling { quantity: Positive, centavos: Centavos }
 
+// New promotions by their product, minimum and price. Each list is in the order of its days.
+type ByPrice = Map<(Size, Positive, Centavos), List<Cut>>
+
 // What a new price may end in.
 pub type Ending = any_digit | nine
 
@@ -41,14 +44,14 @@ fn highest_within(ceiling: Centavos, ending: Ending) -> Centavos {
   if ending == :any_digit or ceiling < 9 { ceiling } else { ceiling - (ceiling - 9) % 10 }
 }
 
-// Returns the new regular prices, and then the promotions that the window's days still need.
+// Returns the new regular prices, and then the promotions that the window's days still need, or
+// that keep those prices from raising a bill after it.
 pub fn for_family(family: [Offer], window: Period, ending: Ending) -> List<Cut> {
   claim have_ending(result, ending)
 
   regular = family.filter(offer => offer.promotion is none)
   lowered = lowered_on(regular, window.first, ending)
-  kept = family.filter(offer => not lowered.any(other => takes_line_of(other, offer)))
-  regular_cuts(regular, lowered, window.first) + promotions(family, kept + lowered, window, ending)
+  regular_cuts(regular, lowered, window.first) + promotions(family, lowered, window, ending)
 }
 
 fn takes_line_of(lowered: Offer, offer: Offer) -> Bool {
@@ -68,26 +71,43 @@ fn regular_cuts(regular: [Offer], lowered: [Offer], day: Day) -> List<Cut> {
   })
 }
 
-// `repriced` has the new regular prices, and the original promotions.
-fn promotions(original: [Offer], repriced: [Offer], window: Period, ending: Ending) -> List<Cut> {
+fn promotions(family: [Offer], new_regular: [Offer], window: Period, ending: Ending) -> List<Cut> {
   claim have_ending(result, ending)
 
-  var by_price = Map<(Size, Positive, Centavos), List<Cut>>()
-  for period in schedule.steady_periods(original, window) {
+  kept = family.filter(offer => not new_regular.any(other => takes_line_of(other, offer)))
+  repriced = kept + new_regular
+  var by_price = ByPrice()
+  for period in schedule.steady_periods(family, window) {
     invariant every _, cuts in by_price { have_ending(cuts, ending) }
 
-    lowered = lowered_on(repriced, period.first, ending)
-    if lowered.is_empty() { continue }
-    tiers = till.tiers(original, period.first)
-    for offer in lowered {
-      Offer { product, minimum, centavos, .. } = offer
-      terms = Terms { minimum, centavos, promotion: period }
-      cut = Cut { product, terms, was: charged(tiers, offer).centavos }
-      add_days(edit by_price.get_or_insert((product, minimum, centavos), []), cut)
+    add_promotions(edit by_price, lowered_on(repriced, period.first, ending), family, period)
+  }
+
+  if window.days_after() is some(later) {
+    for product, new in new_regular.group_by(offer => offer.product) {
+      invariant every _, cuts in by_price { have_ending(cuts, ending) }
+
+      own = family.filter(offer => offer.product == product)
+      for period in schedule.steady_periods(own, later) {
+        invariant every _, cuts in by_price { have_ending(cuts, ending) }
+
+        add_promotions(edit by_price, restored_on(own, new, period.first, ending), own, period)
+      }
     }
   }
 
   by_price.values().flat_map(cuts => cuts)
+}
+
+fn add_promotions(edit by_price: ByPrice, prices: [Offer], original: [Offer], period: Period) {
+  if prices.is_empty() { return }
+  tiers = till.tiers(original, period.first)
+  for offer in prices {
+    Offer { product, minimum, centavos, .. } = offer
+    terms = Terms { minimum, centavos, promotion: period }
+    cut = Cut { product, terms, was: charged(tiers, offer).centavos }
+    add_days(edit by_price.get_or_insert((product, minimum, centavos), []), cut)
+  }
 }
 
 // These all have the same product, minimum and price, so consecutive days share a promotion.
@@ -110,6 +130,19 @@ fn charged(tiers: [till.Tier], lowered: Offer) -> Offer {
   }) else panic("only a quantity that has a price is lowered")
 
   tier.offer
+}
+
+// A new regular price takes over from a promotion with a lower minimum, which may have been
+// cheaper. Returns the prices that undo that on one day.
+fn restored_on(original: [Offer], new_regular: [Offer], day: Day, ending: Ending) -> List<Offer> {
+  claim every offer in result { has_ending(offer.centavos, ending) }
+
+  tiers = till.tiers(original, day)
+  new_regular.filter_map(offer => {
+    was = charged(tiers, offer)
+    if was.minimum == offer.minimum or offer.centavos <= was.centavos { return none }
+    Offer { ..offer, centavos: highest_within(was.centavos, ending) }
+  })
 }
 
 // Returns the lower prices that are needed on one day, from the smallest pack to the largest. Each

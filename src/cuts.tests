@@ -86,7 +86,23 @@ test "consecutive days share a promotion, which was the highest price on any of 
 
 test "a new regular price doesn't take a promotion away from those who buy more" {
   expect cuts_to(["price;CAN;12;3,25", "price;SIX;1;19,80", promo("SIX;1;17,40", 20, 31)])
-    == ["2 x SIX from 1980 to 1950 added", "2 x SIX from 1740 to 1740 on days 20 to 20"]
+    == ["2 x SIX from 1980 to 1950 added", "2 x SIX from 1740 to 1740 on days 20 to 31"]
+}
+
+test "after the window, only a bill that would rise is mended" {
+  expect cuts_to([
+    "price;CAN;12;3,25",
+    "price;SIX;1;19,80",
+    promo("SIX;1;17,40", 21, 25),
+    promo("SIX;2;19", 23, 23),
+    promo("SIX;1;19,50", 26, 27),
+    promo("CAN;1;2", 21, 31),
+  ])
+    == [
+      "2 x SIX from 1980 to 1950 added",
+      "2 x SIX from 1740 to 1740 on days 21 to 22",
+      "2 x SIX from 1740 to 1740 on days 24 to 25",
+    ]
 }
 
 test "a regular price is lowered even where a promotion hides it" {
@@ -125,5 +141,5 @@ test "a moved price needs no second cut for a looser price that it's already wit
 
 test "a promotion that's kept for those who buy more ends in 9 too" {
   expect cuts_to(["price;CAN;12;3,25", "price;SIX;1;19,80", promo("SIX;1;17,40", 20, 31)], :nine)
-    == ["2 x SIX from 1980 to 1949 added", "2 x SIX from 1740 to 1739 on days 20 to 20"]
+    == ["2 x SIX from 1980 to 1949 added", "2 x SIX from 1740 to 1739 on days 20 to 31"]
 }

@@ -50,6 +50,10 @@ pub fn parse(text: Str) -> Day? {
 // The last day in the calendar, on which a period with no end stops.
 pub const end_of_time: Day = time.Date { year: 9999, month: 12, day: 31 }.day_number()
 
+pub fn Period.days_after(self) -> Period? {
+  if @last == end_of_time { none } else { Period { first: @last + 1, last: end_of_time } }
+}
+
 pub fn Period.describe(self) -> Text {
   first = time.Date.from_day_number(@first)
   if @first == @last { return "on {first}" }

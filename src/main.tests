@@ -444,7 +444,7 @@ test "promotions are added for the checked days" with scenarios {
       line 13: FARDO (Fardo) at R$ 19,50 buying 2 or more (was R$ 19,80)
       line 14: FARDO (Fardo) at R$ 17,94 buying 1 or more (was R$ 19,80) from 2027-01-08 to 2027-01-12
       line 15: FARDO (Fardo) at R$ 17,94 buying 2 or more (was R$ 19,80) from 2027-01-08 to 2027-01-12
-      line 16: FARDO (Fardo) at R$ 17,40 buying 2 or more (was R$ 17,40) on 2027-01-20
+      line 16: FARDO (Fardo) at R$ 17,40 buying 2 or more (was R$ 17,40) from 2027-01-20 to 2027-01-31
       line 17: CAIXA (Caixa) at R$ 71,76 buying 1 or more (was R$ 76,80) from 2027-01-08 to 2027-01-12
       line 18: CAIXA (Caixa) at R$ 69,60 buying 1 or more (was R$ 76,80) on 2027-01-20
 
@@ -456,7 +456,7 @@ test "promotions are added for the checked days" with scenarios {
     price;FARDO;2;19,50
     promo;FARDO;1;17,94;2027-01-08;2027-01-12
     promo;FARDO;2;17,94;2027-01-08;2027-01-12
-    promo;FARDO;2;17,40;2027-01-20;2027-01-20
+    promo;FARDO;2;17,40;2027-01-20;2027-01-31
     promo;CAIXA;1;71,76;2027-01-08;2027-01-12
     promo;CAIXA;1;69,60;2027-01-20;2027-01-20
 

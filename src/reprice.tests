@@ -72,6 +72,14 @@ test "the price that ends in 9 is the one that's doubted" {
   expect_left_alone(repriced([lines], ending: :nine), :would_be_doubted)
 }
 
+test "a promotion that's kept after the window counts for the cut, and isn't doubted" {
+  lines = "price;CAN;1;3,49\nprice;CAN;12;3,25\nprice;SIX;1;19,80"
+  later = "promo;SIX;1;0,18;1970-02-01;9999-12-31"
+  expect repriced([lines, later]).new_prices() == [1950, 18]
+  expect repriced([lines, later], 50, :nine).new_prices() == [1949, 9]
+  expect_left_alone(repriced([lines, later], 49, :nine), :falls_by_over(49))
+}
+
 test "a family that's left alone doesn't hold up another" {
   new = repriced(["price;CAN;1;1\nprice;SIX;1;19\nsingle;A;Sal\nprice;A;1;2\nprice;A;2;2,10"])
   expect new.left_alone == [LeftAlone { single: 0, reason: :falls_by_over(30) }]

@@ -139,6 +139,19 @@ fn reprice_family(edit tags: List<Tag>, original: [Tag], base: Str, dates: [Int]
   }
 }
 
+// Goes through the days after the last checked one, and puts back each price that has gone up.
+fn keep_later_bills(edit tags: List<Tag>, original: [Tag], last_date: Int, ending: Ending) {
+  new_regular = tags.filter(tag => tag.was is not none and tag.dates is none)
+  for date in last_date + 1..=day_after_promotions {
+    for tag in new_regular {
+      was = ring_up(original, tag.good, tag.minimum, date) else panic("it had a price")
+      if ring_up(tags, tag.good, tag.minimum, date) is some(price) and price <= was { continue }
+      centavos = if ending == :nine { nearest_nine(was, moved => moved <= was) } else { was }
+      add_promotion(edit tags, Tag { ..tag, centavos, was }, date)
+    }
+  }
+}
+
 fn add_promotion(edit tags: List<Tag>, new: Tag, date: Int) {
   for edit tag in tags {
     (some(was), some((first, last))) = (tag.was, tag.dates) else continue
@@ -201,6 +214,7 @@ fn clerk(original: [Tag], dates: [Int], max_cut: Int, ending: Ending) -> (Text, 
     if single.units > 1 or not has_dearer_offer(original, base, dates) { continue }
     var trial = copy tags
     reprice_family(edit trial, original, base, dates, ending)
+    keep_later_bills(edit trial, original, dates[dates.size - 1], ending)
     about = "line {at + 1}: {base} (x) and its packs"
     if is_doubted(original, base, dates) {
       left_alone.push("{about}: a pack is doubted")
