@@ -42,6 +42,26 @@ test "a bad line is listed without its control characters, and exits with 2" wit
   })
 }
 
+test "a record that's joined onto a comment makes it a bad line" with scenarios {
+  store = """
+    single;LATA;Lata;
+    pack;FARDO;Fardo;;6;LATA
+    \u{feff}price;LATA;1;3,49
+    # end\u{feff}price;FARDO;1;29,80
+
+    """
+  stdout = """
+    Lines that were left out (1)
+      line 4: a byte-order mark is in the middle of the line
+
+    Checked 2 products, at the prices in force from 2027-01-08 on: 1 problem.
+
+    """
+  with_tool(() => {
+    expect run_command("- --from 2027-01-08", store) == CommandResult { exit_code: 2, stdout }
+  })
+}
+
 test "a reader that goes away ends the tool with 141" with scenarios {
   with_tool(() => {
     process = start_command("rice.txt")
