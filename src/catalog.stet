@@ -112,6 +112,15 @@ pub fn Catalog.regular_prices_for_one(self) -> List<Centavos?> {
 
 pub spec fn lines_of(file: [u8]) -> List<List<u8>> { file.parts('\n') }
 
+// Another export begins partway through this line, and not among the marks at its start.
+pub spec fn is_joined_midway(line: [u8]) -> Bool {
+  any at in 1..line.size { has_mark_at(line, at) and not has_mark_at(line, at - 3) }
+}
+
+pub spec fn has_mark_at(line: [u8], at: Int) -> Bool {
+  0 <= at <= line.size - 3 and line[at] == 0xef and line[at + 1] == 0xbb and line[at + 2] == 0xbf
+}
+
 // A bad line is set aside, so that one slip doesn't hide what's wrong with the rest of the store.
 pub fn parse(file: [u8]) -> Catalog {
   // Each line is listed as left out, or else it was read, and any record on it is in the catalog.
@@ -119,6 +128,11 @@ pub fn parse(file: [u8]) -> Catalog {
     result.has_left_out(at + 1)
       or (read_line(bytes) returns parsed
         and if parsed is some(record) { result.has_record(at + 1, record) } else { true })
+  }
+
+  // A line that may hide another export's first record is always listed.
+  claim every at, bytes in lines_of(file) {
+    if is_joined_midway(bytes) { result.has_left_out(at + 1) }
   }
 
   (entries, bad_lines) = read_lines(file)

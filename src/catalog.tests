@@ -112,6 +112,16 @@ test "a file reads the same wherever it was joined from exports" (rows: List<(Li
   expect parse(joined) == parse(plain)
 }
 
+test "an export that's joined onto any unfinished line makes it a bad one" (
+  last: Line,
+  more: List<u8>,
+  first: Line,
+) {
+  unfinished = concat([last.text(), more.filter(byte => byte != '\n')])
+  catalog = parse(concat(["single;a;Sal\n", unfinished, "\u{feff}", first.text()]))
+  expect catalog.bad_lines.map(bad => bad.line) == [2]
+}
+
 test "a price is a repeat only at the same minimum" (a: records.Positive, b: records.Positive) {
   catalog = parse("single;A;Sal\nprice;A;{a};3\nprice;A;{b};2")
   expect catalog.bad_lines.map(bad => bad.line) == if a == b { [3] } else { List<Int>() }
