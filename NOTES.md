@@ -35,13 +35,16 @@ regular price that promotions hide on every checked day, which would be a dearer
     of a smaller product in its family. A promotion counts if one of its days is checked.
 17. Nor does one in which, on a checked day, the till charges a promotion that's above the regular price
     for the same product and minimum.
+18. Nor does one that has a byte-order mark past the start of a line.
 
 ## Other rules
 - The owner has accepted what README.md gives as the file's layout and the till's rule, and that a loose
   price counts even if it takes several sales to get it.
 - Codes are matched exactly, so `a1` and `A1` are two products. Spaces around a cell are dropped.
 - Lines end in LF or CR LF. One with a CR in the middle is a bad line, even if that's between quotes.
-- A byte-order mark is dropped at the start of any line, so exports can be joined.
+- Any number of byte-order marks are dropped at the start of a line. A mark's three bytes anywhere else
+  make it a bad line, even after a space, between quotes or among Latin-1. If it also has a CR in the
+  middle, that's the reason given.
 - Each line is read as UTF-8 if it can be, and otherwise as Latin-1, so a file may mix the two. A rare
   Latin-1 line is valid as both, and is garbled: `NESCAFÉ®` is shown as `NESCAFɮ`.
 - Empty cells at the end of a line are dropped, so `single;A;;` and `barcode;A;` are bad lines. So is a

@@ -36,6 +36,10 @@ products, or some lines couldn't be used. Those lines are listed, and the rest a
 **A file that was cut short can go unnoticed.** It has no closing count of records, so if what's left
 is sound, it gets a clean report.
 
+**Joining exports can hide a record.** If the first ends in a comment with no line ending, the second's
+first record becomes part of it. That's caught if the second begins with a byte-order mark, since a line
+with one past its start is left out. A join without a mark can still go unnoticed.
+
 ## The product file
 It's UTF-8 or Latin-1 text, with a record on each line, in any order. `#` begins a comment line.
 
@@ -118,7 +122,8 @@ or the check is incomplete, nothing is written and the exit code is 2.
 ## What's proved, and what's tested
 Proved, for every input:
 - **Lines.** Each line is either read or listed as left out. A record that's read, and isn't left out,
-  is kept unchanged for the product that it names.
+  is kept unchanged for the product that it names. A line with a byte-order mark, other than those that
+  it begins with, is always left out.
 - **Check digits.** A barcode passes just when it has 8, 12, 13 or 14 digits and the right GS1 check
   digit. One that passes never does with a digit changed. A suggested check digit is the one that makes
   it pass. Eight digits are read as an EAN-8, so write a short UPC-E in its 12-digit form. A 12-digit

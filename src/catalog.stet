@@ -2,7 +2,9 @@
 part proofs/catalog
 
 import ./money { Centavos }
-import ./records { Count, Item, Record, Terms }
+import ./records { Count, Item, Record, Terms, Unreadable }
+
+const byte_order_mark = "\u{feff}"
 
 pub type Contents =
   | single
@@ -166,6 +168,7 @@ fn read_lines(file: [u8]) -> (List<Entry>, List<BadLine>) {
 spec fn is_read(entries: [Entry], bad_lines: [BadLine], line: Int, bytes: [u8]) -> Bool {
   (any bad in bad_lines { bad.line == line })
     or (read_line(bytes) returns parsed
+      and not is_joined_midway(bytes)
       and if parsed is some(record) {
         any entry in entries { entry.line == line and entry.record == record }
       } else {
@@ -173,9 +176,44 @@ spec fn is_read(entries: [Entry], bad_lines: [BadLine], line: Int, bytes: [u8]) 
       })
 }
 
-// Any line may begin with a byte-order mark, since a file may be several exports joined together.
+// Any line may begin with byte-order marks, since a file may be several exports joined together.
+// One that's further in shows that an export had no last line ending, and ran into the next.
 pub fn read_line(bytes: [u8]) -> Record? {
-  records.parse(decode(bytes.strip_prefix("\u{feff}") else bytes).trim())
+  claim if is_joined_midway(bytes) { fails }
+
+  rest = bytes[leading_marks(bytes).size..]
+  prove if is_joined_midway(bytes) { rest.contains(byte_order_mark) } by {
+    prove every at in 0..rest.size {
+      if has_mark_at(rest, at) { rest[at..at + 3] == byte_order_mark.bytes }
+    }
+
+    prove any at in 0..rest.size { has_mark_at(rest, at) }
+  }
+
+  text = decode(rest)
+  line = text.trim()
+
+  // A stray CR is the better reason, and `records.parse` gives it.
+  if rest.contains(byte_order_mark) and not line.has('\r') {
+    fail Unreadable { reason: "a byte-order mark is in the middle of the line" }
+  }
+
+  records.parse(line)
+}
+
+pub fn leading_marks(line: [u8]) -> [u8] {
+  var size = 0
+  while line[size..].starts_with(byte_order_mark) {
+    invariant every at in 1..size {
+      if has_mark_at(line, at) { has_mark_at(line, at - 3) }
+    }
+
+    invariant size == 0 or has_mark_at(line, size - 3)
+
+    size += byte_order_mark.size
+  }
+
+  line[..size]
 }
 
 // Many Brazilian store systems still export Latin-1.

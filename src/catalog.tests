@@ -36,6 +36,25 @@ test "two exports can be joined, though each begins with a byte-order mark and a
   expect catalog.prices.map(price => price.line) == [4]
 }
 
+fn reasons(file: [u8]) -> List<Text> { parse(file).bad_lines.map(bad => copy bad.reason) }
+
+test "a byte-order mark is refused anywhere past the start of a line" {
+  refused: List<Text> = ["a byte-order mark is in the middle of the line"]
+  line =
+    each("# end^", "^^# end^^single;A;Sal", " ^single;A;Sal", "^ ^", `single;A;"S^al"`, "price^")
+  expect reasons(line.replace("^", "\u{feff}") + each("", "\n", "\r\n")) == refused
+  expect reasons(concat(["single;A;P", [0xe3], "o\u{feff}"])) == refused
+}
+
+test "a stray CR is given as the reason before a byte-order mark" {
+  expect reasons(each("# end\r\u{feff}", "# end\u{feff}# prices\rprice;A;1;3"))
+    == ["a CR isn't followed by an LF"]
+}
+
+test "it takes all three bytes to make a byte-order mark" {
+  expect reasons(concat(["single;A;ï»¿\nsingle;B;", [0xef, 0xbb], " ", [0xbb, 0xbf]])) == []
+}
+
 test "no product is lost without a warning, however names are quoted and lines end" {
   var file = "", product_count = 0
   for code in 0..2 {
@@ -101,10 +120,12 @@ test "a line is left out only for a reason, and is otherwise used once" (lines: 
   expect catalog.bad_lines.map(bad => bad.line) == left_out
 }
 
-test "a file reads the same wherever it was joined from exports" (rows: List<(Line, Bool)>) {
+type Few = Int where 0 <= it <= 4
+
+test "a file reads the same wherever it was joined from exports" (rows: List<(Line, Few)>) {
   var plain = "", joined = ""
-  for (line, begins_export) in rows {
-    if begins_export { joined.add("\u{feff}") }
+  for (line, mark_count) in rows {
+    joined.add("\u{feff}".repeat(mark_count))
     joined.add("{line.text()}\n")
     plain.add("{line.text()}\n")
   }

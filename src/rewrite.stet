@@ -4,8 +4,6 @@ import ./catalog { Product }
 import ./cuts { Cut }
 import ./records
 
-const byte_order_mark = "\u{feff}"
-
 // A cut, and its line in the new file.
 pub data Change { line: Int, cut: Cut }
 
@@ -25,7 +23,7 @@ pub fn with_cuts(file: [u8], products: [Product], all_cuts: [Cut]) -> NewFile {
       continue
     }
 
-    if bytes.starts_with(byte_order_mark) { new.bytes.extend(byte_order_mark) }
+    new.bytes.extend(catalog.leading_marks(bytes))
     new.bytes.extend(spell(cut, products, lines, ending))
     new.changes.push(Change { line: at + 1, cut })
   }

@@ -63,9 +63,10 @@ test "new lines end as the first line does, whatever the last one ends in" {
     == "{start}price;A;1;9{finished}price;A;2;1250,05{ending}".bytes
 }
 
-test "a replaced line keeps its byte-order mark" {
-  expect rewritten("\u{feff}price;A;1;9\nsingle;A;Sal", [regular(0, 1, replaces: 1)])
-    == "\u{feff}price;A;1;1250,05\nsingle;A;Sal".bytes
+test "a replaced line keeps its byte-order marks" {
+  marks = "\u{feff}".repeat(each(1, 3))
+  expect rewritten("{marks}price;A;1;9\nsingle;A;Sal", [regular(0, 1, replaces: 1)])
+    == "{marks}price;A;1;1250,05\nsingle;A;Sal".bytes
 }
 
 fn expect_spelling(product_line: [u8], code: [u8]) {
