@@ -104,8 +104,10 @@ fn product_has_no_rise(before: [Offer], after: [Offer], window: Period) -> Bool 
   claim if result { are_honored(before, after, window) }
 
   if before == after { return true }
-  schedule.steady_periods(before + after, window)
-    .all(period => { has_no_rise_on(before, after, period.first) })
+  periods = schedule.steady_periods(before + after, window)
+  if not periods.all(period => has_no_rise_on(before, after, period.first)) { return false }
+  proof first_days_speak_for_the_rest(before, after, periods, window)
+  true
 }
 
 fn has_no_rise_on(before: [Offer], after: [Offer], day: Day) -> Bool {

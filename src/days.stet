@@ -12,31 +12,6 @@ pub fn Period.overlaps(self, other: Period) -> Bool {
   @first <= other.last and other.first <= @last
 }
 
-// Returns one of its days that's in none of these periods.
-pub fn Period.day_outside(self, periods: [Period]) -> Day? {
-  claim match result {
-    some(day) => @has(day) and every period in periods { not period.has(day) }
-    none => every day in @first..=@last {
-      any period in periods { period.has(day) }
-    }
-  }
-
-  var in_order = periods.filter(period => @overlaps(period)), day = @first
-  in_order.sort_by(period => period.first)
-  for done, period in in_order {
-    invariant every earlier in in_order[..done] { earlier.last < day }
-    invariant every passed in @first..day {
-      any other in periods { other.has(passed) }
-    }
-
-    if day < period.first { return day }
-    if @last <= period.last { return none }
-    day = max(day, period.last + 1)
-  }
-
-  day
-}
-
 // Reads 2027-01-08, or 08/01/2027 as it's written in Brazil.
 pub fn parse(text: Str) -> Day? {
   date = match text.split('/').list() {

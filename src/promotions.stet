@@ -1,5 +1,6 @@
 // Finds the promotions that cost more than the regular price that they replace.
-import ./days { Period }
+import ./days { Day, Period }
+import ./schedule
 import ./till { Offer }
 
 pub data Dearer { promotion: Offer, regular: Offer }
@@ -113,22 +114,47 @@ fn dearer_than(regular: Offer, rivals: [Offer], window: Period) -> List<Dearer> 
 
   claim has_all_above(result, rivals, window, regular)
 
-  rivals
-    .filter(offer => offer.centavos > regular.centavos and is_ever_lowest(offer, rivals, window))
-    .map(promotion => Dearer { promotion, regular })
+  above = rivals.filter(offer => offer.centavos > regular.centavos)
+  if above.is_empty() { return [] }
+  lowest = ever_lowest(rivals, window)
+  above.filter(offer => lowest.has(offer)).map(promotion => Dearer { promotion, regular })
 }
 
-fn is_ever_lowest(offer: Offer, rivals: [Offer], window: Period) -> Bool {
-  proved require every rival in rivals { is_rival(rival, offer, window) }
-  claim result == any day in window.first..=window.last { is_lowest_on(rivals, offer, day) }
+spec fn are_rivals(offers: [Offer]) -> Bool {
+  every a in offers {
+    every b in offers {
+      a.promotion is not none and a.product == b.product and a.minimum == b.minimum
+    }
+  }
+}
 
-  period = offer.promotion else panic("only promotions have rivals")
-  checked = Period { first: max(period.first, window.first), last: min(period.last, window.last) }
-  lower =
-    rivals.filter_map(rival => if rival.centavos < offer.centavos { rival.promotion } else { none })
-  day = checked.day_outside(lower) else return false
-  prove is_lowest_on(rivals, offer, day)
-  true
+fn ever_lowest(rivals: [Offer], window: Period) -> Set<Offer> {
+  proved require are_rivals(rivals)
+  claim every offer in rivals {
+    result.has(offer) == any day in window.first..=window.last { is_lowest_on(rivals, offer, day) }
+  }
+
+  periods = schedule.steady_periods(rivals, window)
+  var found = Set<Offer>()
+  for done, period in periods {
+    invariant every offer in rivals {
+      found.has(offer)
+        == any earlier in periods[..done] { is_lowest_on(rivals, offer, earlier.first) }
+    }
+
+    found.extend(lowest_on(rivals, period.first))
+  }
+
+  found
+}
+
+fn lowest_on(rivals: [Offer], day: Day) -> List<Offer> {
+  proved require are_rivals(rivals)
+  claim every offer in rivals { result.has(offer) == is_lowest_on(rivals, offer, day) }
+
+  open = rivals.filter(offer => offer.applies_on(day))
+  lowest = open.min_by(offer => offer.centavos) else return []
+  open.filter(offer => offer.centavos == lowest.centavos)
 }
 
 proof fn only_rivals_matter(offers: [Offer], rivals: [Offer], window: Period, regular: Offer) {

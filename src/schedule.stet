@@ -257,7 +257,7 @@ pub spec fn is_steady(offers: [Offer], period: Period) -> Bool {
 // Splits the window wherever a promotion starts or ends, and returns the parts in order.
 pub fn steady_periods(offers: [Offer], window: Period) -> List<Period> {
   claim every day in window.first..=window.last { is_among(day, result) }
-  claim every period in result { is_steady(offers, period) }
+  claim every period in result { window.has(period.first) and is_steady(offers, period) }
 
   var periods = List<Period>(), first = window.first
   loop {

@@ -181,7 +181,7 @@ pub fn Offer.terms(self) -> Terms {
   Terms { minimum: @minimum, centavos: @centavos, promotion: @promotion }
 }
 
-fn Offer.applies_on(self, day: Day) -> Bool {
+pub fn Offer.applies_on(self, day: Day) -> Bool {
   period = @promotion else return true
   period.first <= day and day <= period.last
 }

@@ -40,3 +40,19 @@ proof fn other_products_make_no_difference(
   require is_honored(was, earlier, later, day)
   claim is_honored(was, before, after, day)
 }
+
+proof fn first_days_speak_for_the_rest(
+  before: [Offer],
+  after: [Offer],
+  periods: [Period],
+  window: Period,
+) {
+  require every day in window.first..=window.last { schedule.is_among(day, periods) }
+  require every period in periods {
+    schedule.is_steady(before, period)
+      and schedule.is_steady(after, period)
+      and every was in before { is_honored(was, before, after, period.first) }
+  }
+
+  claim are_honored(before, after, window)
+}
