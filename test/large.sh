@@ -58,6 +58,22 @@ awk 'BEGIN {
 }' > large
 expect_summary 200,000 '300,001 problems'
 
+# 300,000 products. Each can has its case's barcode and a dearer promotion, and each case is too cheap.
+awk 'BEGIN {
+  for (i = 0; i < 150000; i++) {
+    printf "single;S%d;Lata\npack;C%d;Caixa;;24;S%d\nbarcode;S%d;17890000000014\n", i, i, i, i
+    printf "price;S%d;1;3,29\nprice;C%d;1;3,49\npromo;S%d;1;29,90;2027-01-10;2027-01-20\n", i, i, i
+  }
+}' > large
+expect_summary 300,000 '450,001 problems'
+
+# 200,000 dearer promotions on the same days, of which only the lowest is charged.
+awk 'BEGIN {
+  print "single;S;Lata\npack;P;Fardo;;6;S\nprice;S;1;3,49"
+  for (i = 0; i < 200000; i++) printf "promo;S;1;%d;2027-01-10;2027-01-20\n", 4 + i
+}' > large
+expect_summary 2 '1 problem'
+
 # Reprices the file named large, and expects this many new prices, and no problems after them.
 # Any other arguments are options.
 expect_repriced() {
@@ -70,7 +86,7 @@ expect_repriced() {
     exit 1
   fi
 
-  "$PROGRAM" new --from 2027-01-08 > again
+  "$PROGRAM" new --from 2027-01-08 "$@" > again
   tail -n 1 out | cmp - again
 }
 
@@ -85,6 +101,16 @@ awk 'BEGIN {
 expect_repriced 600,000
 expect_repriced 600,000 --nines
 test "$(grep -c ',.9 buying' out)" = 600000
+
+# 300,000 products, and every six-pack's new price would take over from a promotion after --until.
+awk 'BEGIN {
+  for (i = 0; i < 150000; i++) {
+    printf "single;S%d;Lata\npack;P%d;Fardo;;6;S%d\nprice;S%d;12;3,25\n", i, i, i, i
+    printf "price;P%d;1;19,80\npromo;P%d;1;17,40;2027-01-15;9999-12-31\n", i, i
+  }
+}' > large
+expect_repriced 300,000 --until 2027-01-08
+test "$(grep -c ';2;17,40;2027-01-15;9999-12-31$' new)" = 150000
 
 # One product whose promotion changes on most days for ten years.
 awk 'BEGIN {
