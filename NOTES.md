@@ -1,12 +1,7 @@
 # Notes
 
 ## Open questions for the owner
-**Is it right that `--nines` only moves prices down?** The ticket asks for the nearest price that ends
-in 9, and for one that ends in 5, 6, 7 or 8 that's the one above. But a new price is already the highest
-that isn't undercut. Cans at 3,26 bring a six-pack to 19,56, and at 19,59 it's dearer than six cans
-again, against rule 11. If it was 19,58, it has also gone up, against rule 12. So those prices take the
-9 below, here 19,49, which gives away 10 centavos more than the nearest would. That goes too for a
-regular price that promotions hide on every checked day, which would be a dearer offer once they end.
+None.
 
 ## Rules that must always hold
 1. A bulk offer is listed when it costs more per unit than a looser way to buy the same goods, and
@@ -39,7 +34,8 @@ regular price that promotions hide on every checked day, which would be a dearer
 
 ## Other rules
 - The owner has accepted what README.md gives as the file's layout and the till's rule, and that a loose
-  price counts even if it takes several sales to get it.
+  price counts even if it takes several sales to get it. The gaps that remain in REVIEWS.md are accepted
+  too.
 - Codes are matched exactly, so `a1` and `A1` are two products. Spaces around a cell are dropped.
 - Lines end in LF or CR LF. One with a CR in the middle is a bad line, even if that's between quotes.
 - Any number of byte-order marks are dropped at the start of a line. A mark's three bytes anywhere else
@@ -90,10 +86,13 @@ regular price that promotions hide on every checked day, which would be a dearer
 - With `--nines`, each new price is moved as it's set, to the highest that ends in 9 and isn't above it.
   One below R$ 0,09 isn't moved. Higher quantities, larger packs, promotions, `--max-cut`, doubts and
   the sharing of a line by consecutive days all go by the moved price.
+- `--nines` only moves prices down, even a regular price that promotions hide on every checked day.
 - A promotion that's only added to keep an old one's price at a higher quantity is a new price too, so
   `--nines` makes it 17,39 where the old one is 17,40.
 - A promotion that's added after `--until` counts for `--max-cut`, and shares a line with consecutive
   days, checked or not. Like any promotion, it's only doubted if one of its days is checked.
+- A promotion that's a dearer bulk offer only comes down until it isn't undercut. If that's still above
+  its regular price, the report on the new file lists the added promotion.
 - If NEW already exists, that's said before the product file is read, so there's no report even if the
   check would be incomplete. If NEW was written and then the report can't be printed, NEW stays.
 - A replaced line keeps any byte-order mark that it began with. A last line with no ending gets one if

@@ -74,8 +74,9 @@ It needn't be the price that the till would charge for that many in one sale. If
 48,00. The 4,00 is listed too.
 
 A promotion is listed if it's above the regular price for the same product and minimum, and on some
-checked day it applies and no lower promotion with that minimum does. That neither causes nor stops
-repricing, and the report on a new file goes by that file's prices.
+checked day it applies and no lower promotion with that minimum does. That alone neither causes nor
+stops repricing, though the promotion may be a dearer bulk offer too. The report on a new file goes by
+that file's prices.
 
 A pack's price is also listed, under "Implausible pack counts", if it's no more than the regular price
 for one of something inside it, however deep. For a quantity price or a promotion, the pack has to hold
@@ -143,7 +144,8 @@ Proved, for every input:
   minimum, if those lots add up exactly. That may take several sales.
 - **Dearer promotions.** A promotion is found just when it's above the regular price for its product and
   minimum, and is the lowest promotion with that minimum on a checked day, unless its pack can't be
-  priced. So with a clean report, the till charges no such promotion on a checked day.
+  priced. So with a clean report, no promotion rings up above that regular price on a checked day. One
+  whose minimum has no regular price is only compared as a bulk offer.
 - **Cases priced as one.** A pack that can be priced is doubted if its regular price for one is no more
   than that of anything inside it, however deep. So is one whose quantity price, or promotion on a day
   that's checked, is no more than the regular price for one of something that it holds three or more
@@ -184,8 +186,8 @@ Only tested:
 - Which other counts are doubted, that a fair price isn't, what each doubt names, and their order.
   That's compared with opening each pack by hand.
 - The report's text. The lines, quantities and dates that it prints for dearer offers are read back
-  and compared with a plain model that tries each quantity on each day. Unit prices are tried on
-  generated amounts, and the rest on examples.
+  and compared with a plain model that tries each quantity on each day, and so are the lines for dearer
+  promotions. Unit prices are tried on generated amounts, and the rest on examples.
 - The new prices, their "was", which families are left alone and why, and the order and wording of the
   changes. Those are compared with a plain model that takes off a centavo at a time, with and without
   `--nines`.
@@ -209,4 +211,4 @@ layer by layer, so 3,000 promotions on a pack that's nested 200,000 deep take ab
 
 Repricing 300,000 products, with 600,000 new prices, takes about 3 seconds and 600 MB. The same square
 applies to the new file's prices: a family that needs 1,000 new promotions on each of 500 days takes
-about 11 seconds.
+about 11 seconds. For a product whose prices change, the days after `--until` count too.

@@ -1,4 +1,6 @@
 # Reviews
+The owner has since decided on every gap below. The first review's 5 and 6, and the second's 1 to 3, are
+mended, within the limits that README.md gives. The rest are accepted as they are.
 
 ## 2027-01-07, after `--nines` was added
 **No bug was found.**
