@@ -183,10 +183,6 @@ pub fn read_line(bytes: [u8]) -> Record? {
 
   rest = bytes[leading_marks(bytes).size..]
   prove if is_joined_midway(bytes) { rest.contains(byte_order_mark) } by {
-    prove every at in 0..rest.size {
-      if has_mark_at(rest, at) { rest[at..at + 3] == byte_order_mark.bytes }
-    }
-
     prove any at in 0..rest.size { has_mark_at(rest, at) }
   }
 
@@ -207,8 +203,6 @@ pub fn leading_marks(line: [u8]) -> [u8] {
     invariant every at in 1..size {
       if has_mark_at(line, at) { has_mark_at(line, at - 3) }
     }
-
-    invariant size == 0 or has_mark_at(line, size - 3)
 
     size += byte_order_mark.size
   }

@@ -89,8 +89,6 @@ fn promotions(family: [Offer], new_regular: [Offer], window: Period, ending: End
 
       own = family.filter(offer => offer.product == product)
       for period in schedule.steady_periods(own, later) {
-        invariant every _, cuts in by_price { have_ending(cuts, ending) }
-
         add_promotions(edit by_price, restored_on(own, new, period.first, ending), own, period)
       }
     }

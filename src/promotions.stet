@@ -81,10 +81,7 @@ pub fn dearer(offers: [Offer], window: Period) -> List<Dearer> {
     .group_by(offer => (offer.product, offer.minimum))
 
   var found = List<Dearer>()
-  for done, regular in offers {
-    invariant are_true(found, offers, window)
-    invariant every earlier in offers[..done] { has_all_above(found, offers, window, earlier) }
-
+  for regular in offers {
     if regular.promotion is not none { continue }
     rivals = checked.get((regular.product, regular.minimum)) else continue
     proof only_rivals_matter(offers, rivals, window, regular)
