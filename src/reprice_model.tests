@@ -1,5 +1,6 @@
 // Compares --reprice with a clerk who tries every quantity on every day, and takes off a centavo at
-// a time. The clerk is written from the ticket, and only asks the checker which packs are doubted.
+// a time. The clerk is written from the rules in README.md and NOTES.md, and only asks the checker
+// which packs are doubted.
 import ./catalog
 import ./counts
 import ./cuts { Ending }
@@ -90,7 +91,7 @@ fn fair_price(asked: Int, tags: [Tag], good: Good, quantity: Int, date: Int) -> 
   price
 }
 
-// A tie takes the lower price, and rule 11 in NOTES.md rules out one that's undercut.
+// The clerk looks both ways, but can't take a 9 that would be a dearer offer or raise a bill.
 fn nearest_nine(price: Int, is_fair: fn(Int) -> Bool) -> Int {
   if price < 9 { return price }
   for distance in 0..10 {
