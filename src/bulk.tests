@@ -1,14 +1,11 @@
-import ./catalog
-import ./packs
+import ./fixtures { offers_of }
 
 const products =
   "single;CAN;Lata\npack;SIX;;;6;CAN\npack;TEN;;;10;CAN\npack;CASE;;;4;SIX\nsingle;SALT;Sal"
 
 // The lines of the bulk and loose prices, and the quantities at which bulk is dearer.
 fn dearer(prices: [Str]) -> List<(Int, Int, Int, Int?)> {
-  parsed = catalog.parse(prices.join("\n") + "\n" + products)
-  expect parsed.bad_lines == []
-  overcharges_on(till.offers(parsed, packs.reduce(parsed.products)), 0)
+  overcharges_on(offers_of(prices, products), 0)
     .map(found => (found.bulk.line, found.loose.line, found.least, found.most))
 }
 

@@ -1,10 +1,10 @@
 import ./catalog as catalogs
+import ./fixtures { default_limits }
 
 fn doubts_in(lines: [Str]) -> List<Doubt> {
   catalog = catalogs.parse(lines.join("\n"))
-  limits = Limits { max_count: default_max_count, packaging_percent: default_packaging_percent }
   window = Period { first: 0, last: days.end_of_time }
-  doubts(catalog, packs.reduce(catalog.products), limits, window).map(((_, doubt)) => doubt)
+  doubts(catalog, packs.reduce(catalog.products), default_limits, window).map(((_, doubt)) => doubt)
 }
 
 const can = "single;CAN;Lata;100"

@@ -1,5 +1,4 @@
-import ./catalog
-import ./packs
+import ./fixtures { date_in_january, january, offers_of, promo, sound_catalog }
 
 const products = """
   single;CAN;Lata
@@ -9,24 +8,18 @@ const products = """
   pack;CASE;;;4;SIX
   """
 
-// A promotion in January 1970.
-fn promo(terms: Str, first: Int, last: Int) -> Text {
-  "promo;{terms};1970-01-{first.zero_pad(2)};1970-01-{last.zero_pad(2)}"
-}
-
 // Describes the cuts to these prices, which are on the file's first lines, from January 8 to 20.
 fn cuts_to(prices: [Str], ending: Ending = :any_digit) -> List<Text> {
-  parsed = catalog.parse(prices.join("\n") + "\n" + products)
-  expect parsed.bad_lines == []
-  offers = till.offers(parsed, packs.reduce(parsed.products))
-  for_family(offers, Period { first: 7, last: 19 }, ending).map(cut => {
+  window = Period { first: january(8), last: january(20) }
+  for_family(offers_of(prices, products), window, ending).map(cut => {
     place = match (cut.replaces, cut.terms.promotion) {
       (some(line), _) => "on line {line}"
       (none, none) => "added"
-      (none, some(period)) => "on days {period.first + 1} to {period.last + 1}"
+      (none, some(period)) =>
+        "on days {date_in_january(period.first)} to {date_in_january(period.last)}"
     }
 
-    code = parsed.products[cut.product].code
+    code = sound_catalog([products]).products[cut.product].code
     "{cut.terms.minimum} x {code} from {cut.was} to {cut.terms.centavos} {place}"
   })
 }

@@ -1,8 +1,8 @@
 // Compares the price check with a shopper who tries every quantity on every day. The shopper is
 // written from the rules in README.md, and shares no code with the checker.
 import ./catalog
-import ./counts
 import ./days { Period }
+import ./fixtures { default_limits }
 import ./packs
 import ./report
 import ./schedule
@@ -176,8 +176,10 @@ fn read_report(text: Str) -> List<Sighting> {
 }
 
 fn printed(tags: [Tag], a: Date, b: Date) -> Text {
-  limits = counts.Limits { max_count: 1000, packaging_percent: 25 }
-  report.check(load(tags), limits, Period { first: min(a, b) - 1, last: max(a, b) - 1 }).text
+  report.check(load(tags), default_limits, Period {
+    first: min(a, b) - 1,
+    last: max(a, b) - 1,
+  }).text
 }
 
 test "the report prints just what the shopper finds" (tags: Tags, a: Date, b: Date) {

@@ -1,16 +1,13 @@
 import ./catalog as catalogs
+import ./fixtures { default_limits, january }
 
 const example: [u8] = embed "../examples/store.txt"
 
 // The report on these lines, without its summary.
 fn findings(lines: [Str]) -> List<Text> {
-  limits = counts.Limits { max_count: 1000, packaging_percent: 25 }
-  window = Period {
-    first: days.parse("2027-01-08") else panic("that's a date"),
-    last: days.end_of_time,
-  }
+  window = Period { first: january(8), last: days.end_of_time }
 
-  report = check(catalogs.parse(lines.join("\n")), limits, window)
+  report = check(catalogs.parse(lines.join("\n")), default_limits, window)
   text = report.text.lines()
   text[..text.size - 1].filter(line => not line.is_empty()).map(line => copy line)
 }
@@ -231,7 +228,6 @@ test "a damaged file always gets a report" (changes: List<(u16, u8)>, length: u1
   var file = copy example
   for (position, byte) in changes { file[Int(position) % example.size] = byte }
   file.truncate(example.size - Int(length) % example.size)
-  limits = counts.Limits { max_count: 1000, packaging_percent: 25 }
-  report = check(catalogs.parse(file), limits, Period { first: 0, last: days.end_of_time })
+  report = check(catalogs.parse(file), default_limits, Period { first: 0, last: days.end_of_time })
   expect (report.verdict == :clean) == report.text.ends_with(": 0 problems.\n")
 }

@@ -1,3 +1,5 @@
+import ./fixtures { default_limits }
+
 const products = "single;CAN;Lata;370\npack;SIX;Fardo;;6;CAN"
 
 // Reprices these lines, which follow `products`, for January 1970.
@@ -7,8 +9,7 @@ fn repriced(
   ending: Ending = :any_digit,
 ) -> Repriced {
   file = "{products}\n{lines.join("\n")}"
-  limits = Limits { max_count: 1000, packaging_percent: 25 }
-  run(file, catalog.parse(file), limits, Period { first: 0, last: 30 }, max_cut, ending)
+  run(file, catalog.parse(file), default_limits, Period { first: 0, last: 30 }, max_cut, ending)
 }
 
 fn Repriced.new_prices(self) -> List<Int> { @file.changes.map(change => change.cut.terms.centavos) }
@@ -94,16 +95,15 @@ test "any bytes in a code are written so that they read back" (code: List<u8>, n
   file = concat(["single;", cell, ";x", name, "\nprice;", cell, ";1;3\nprice;", cell, ";2;4"])
   parsed = catalog.parse(file)
   if not parsed.is_complete() { return }
-  limits = Limits { max_count: 1000, packaging_percent: 25 }
-  expect run(file, parsed, limits, Period { first: 0, last: 0 }, 30, :any_digit).new_prices()
+  expect run(file, parsed, default_limits, Period { first: 0, last: 0 }, 30, :any_digit)
+      .new_prices()
     == [300]
 }
 
 test "repricing a repriced file changes nothing more" {
-  limits = Limits { max_count: 1000, packaging_percent: 25 }
   window = Period { first: 0, last: days.end_of_time }
-  once = run(example, catalog.parse(example), limits, window, 30, :any_digit)
+  once = run(example, catalog.parse(example), default_limits, window, 30, :any_digit)
   expect once.new_prices() == [299, 1950, 1740, 6960]
-  expect run(once.file.bytes, once.catalog, limits, window, 30, :any_digit).file.bytes
+  expect run(once.file.bytes, once.catalog, default_limits, window, 30, :any_digit).file.bytes
     == once.file.bytes
 }

@@ -5,6 +5,7 @@ import ./catalog
 import ./counts
 import ./cuts { Ending }
 import ./days { Period }
+import ./fixtures { default_limits }
 import ./packs
 import ./report
 import ./reprice { Percent }
@@ -38,7 +39,6 @@ data Tag { good: Good, minimum: Int, centavos: Int, dates: (Int, Int)?, was: Int
 const most_quantity = 6
 const day_with_no_promotions = 0
 const day_after_promotions = 7
-const limits = counts.Limits { max_count: 1000, packaging_percent: 25 }
 
 // Leaves out a second regular price for a quantity, which would make the check incomplete.
 fn tags_from(draws: [Draw]) -> List<Tag> {
@@ -188,7 +188,7 @@ fn window_of(dates: [Int]) -> Period {
 
 fn is_doubted(tags: [Tag], base: Str, dates: [Int]) -> Bool {
   parsed = catalog.parse(file_of(tags))
-  counts.doubts(parsed, packs.reduce(parsed.products), limits, window_of(dates))
+  counts.doubts(parsed, packs.reduce(parsed.products), default_limits, window_of(dates))
     .any(((pack, _)) => Good.all[pack].base == base)
 }
 
@@ -259,7 +259,8 @@ fn expect_as_clerk(draws: [Draw], a: Date, b: Date, cut: Percent) {
   dates = List.filled_by((a - b).abs() + 1, at => min(a, b) + at)
   ending = each(Ending.all)
   for max_cut in [cut, 100] {
-    repriced = reprice.run(file, catalog.parse(file), limits, window_of(dates), max_cut, ending)
+    repriced =
+      reprice.run(file, catalog.parse(file), default_limits, window_of(dates), max_cut, ending)
     (new_file, sections) = clerk(tags, dates, max_cut, ending)
     expect repriced.file.bytes.utf8() == new_file
     expect report.changes(repriced) == sections

@@ -1,11 +1,10 @@
-import ./catalog as catalogs
+import ./fixtures { january, offers_of }
+
+const products = "single;A;Lata\nsingle;B;Sal\npack;LOOP;;;2;LOOP"
 
 // Each price line that's in force on a day of January 2027, and the most that it's charged for.
 fn in_force(prices: [Str], date: Int) -> List<(Int, Int?)> {
-  catalog = catalogs.parse(prices.join("\n") + "\nsingle;A;Lata\nsingle;B;Sal\npack;LOOP;;;2;LOOP")
-  day = days.parse("2027-01-{date.zero_pad(2)}") else panic("that's a date")
-  all = offers(catalog, packs.reduce(catalog.products))
-  tiers(all, day).map(tier => (tier.offer.line, tier.most))
+  tiers(offers_of(prices, products), january(date)).map(tier => (tier.offer.line, tier.most))
 }
 
 test "a price is charged until the same product's next minimum" {
