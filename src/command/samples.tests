@@ -19,3 +19,13 @@ pub const cheaper_by_the_dozen = """
   price;LATA;12;3,25
   price;FARDO;1;19,80
   """
+
+// A whole store, in which a new regular price for two six-packs would displace a promotion.
+pub const store_with_later_promotions = """
+  {cheaper_by_the_dozen}
+  price;CAIXA;1;76,80
+  promo;FARDO;1;17,40;2027-01-15;2027-01-17
+  promo;FARDO;1;19,50;2027-01-20;2027-01-21
+  promo;FARDO;1;16,00;2027-01-01;2027-01-07
+
+  """
