@@ -79,6 +79,13 @@ test "--from and --until choose the days" with scenarios {
   })
 }
 
+test "--until the day before --from gets no report" with scenarios {
+  with_tool(() => {
+    result = run_command("rice.txt --from 2027-01-08 --until 2027-01-07")
+    expect result.exit_code == 2 and result.stdout == "" and result.stderr.contains("before")
+  })
+}
+
 test "the check starts on the store's tomorrow, even late in the evening" with scenarios {
   with_tool(() => {
     utc_date = time.date(Clock.now() + 24h)

@@ -1,4 +1,4 @@
-// Packs that are doubted.
+// Packs that are doubted, or can't be priced.
 import server/scenarios { run_command }
 import ../main { expect_report, with_tool }
 import ./samples { cans_and_six_packs }
@@ -128,4 +128,57 @@ test "options set what's plausible" with scenarios {
     expect run_command("- --packaging 40 --max-count 9", input).exit_code == 1
     expect run_command("- --max-count 0", input).exit_code == 2
   })
+}
+
+test "counts and weights are doubted just past their limits" with scenarios {
+  store = """
+    single;SAL;Sal;100
+    pack;A;Fardo;1400;10;SAL
+    pack;B;Fardo;1401;10;SAL
+    pack;C;Fardo;950;10;SAL
+    pack;D;Fardo;949;10;SAL
+    pack;E;Fardo;;11;SAL
+    pack;F;Avulso;0;1;SAL
+    pack;G;Caixa;5000;2;E
+
+    """
+  stdout = """
+    Implausible pack counts (5)
+      line 3: B (Fardo) weighs 1401 g, but 10 x SAL weigh 1000 g
+      line 5: D (Fardo) weighs 949 g, but 10 x SAL weigh 1000 g
+      line 6: E (Fardo) has a count of 11, which is over 10
+      line 7: F (Avulso) has a count of 1
+      line 8: G (Caixa) weighs 5000 g, but 22 x SAL weigh 2200 g
+
+    Checked 8 products, at the prices in force from 2027-01-08 on: 5 problems.
+
+    """
+  expect_report(store, stdout, exit_code: 1, options: "--max-count 10 --packaging 40")
+}
+
+test "a pack that can't be priced is listed once, and isn't compared" with scenarios {
+  store = """
+    pack;PALETE;Palete;;50;CAIXA
+    pack;FARDO;Fardo;;6;CAIXA
+    pack;CAIXA;Caixa;;4;FARDO
+    pack;SOLTO;Fardo;;6;lata
+    single;LATA;Lata;
+    pack;VAZIO;Fardo;;0;LATA
+    price;FARDO;1;19,80
+    price;FARDO;2;25,00
+
+    """
+  stdout = """
+    Packs that contain themselves (1)
+      line 2: FARDO (Fardo) contains itself, so it isn't priced: FARDO > CAIXA > FARDO
+
+    Other packs that can't be priced (3)
+      line 1: PALETE (Palete) holds CAIXA, which can't be priced
+      line 4: SOLTO (Fardo) holds lata, which isn't in the file
+      line 6: VAZIO (Fardo) has a count of 0
+
+    Checked 6 products, at the prices in force from 2027-01-08 on: 4 problems.
+
+    """
+  expect_report(store, stdout, exit_code: 1)
 }

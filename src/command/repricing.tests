@@ -132,3 +132,29 @@ test "a new regular price doesn't take a promotion away after --until" with scen
   new_file = store + "price;FARDO;2;19,50\npromo;FARDO;2;17,40;2027-01-15;2027-01-17\n"
   expect_repriced(store, stdout, new_file, options: "--until 2027-01-08")
 }
+
+test "an endless promotion is kept, with quotes and CR LF" with scenarios {
+  store = """
+    single;LATA;Lata;\r
+    pack;"F;6";Fardo;;6;LATA\r
+    price;LATA;1;3.49\r
+    price;LATA;12;3.25\r
+    price;"F;6";1;19.80\r
+    promo;"F;6";1;17.40;15/01/2027;31/12/9999\r
+
+    """
+  stdout = """
+    New prices (2)
+      line 7: F;6 (Fardo) at R$ 19,50 buying 2 or more (was R$ 19,80)
+      line 8: F;6 (Fardo) at R$ 17,40 buying 2 or more (was R$ 17,40) from 2027-01-15 on
+
+    Checked 2 products, at the prices in force on 2027-01-08: 0 problems.
+
+    """
+  added = """
+    price;"F;6";2;19,50\r
+    promo;"F;6";2;17,40;2027-01-15;9999-12-31\r
+
+    """
+  expect_repriced(store, stdout, new_file: store + added, options: "--until 2027-01-08")
+}

@@ -119,3 +119,35 @@ test "only a regular price for one, even of 0, lets a product ring up" with scen
     """
   expect_report(store, stdout, exit_code: 1)
 }
+
+test "padding hides no shared barcode, and one product may repeat its own" with scenarios {
+  store = """
+    single;LATA;Lata;
+    pack;CAIXA;Caixa;;24;LATA
+    price;LATA;1;3,49
+    price;CAIXA;1;79,90
+    barcode;LATA;036000291452
+    barcode;CAIXA;00036000291452
+    barcode;LATA;SEM GTIN
+    barcode;LATA;7,89E+12
+    barcode;CAIXA;123
+    barcode;LATA;96385074
+    barcode;LATA;0000096385074
+
+    """
+  stdout = """
+    Bad barcodes (3)
+      line 7: SEM GTIN on LATA (Lata) isn't all digits
+      line 8: 7,89E+12 on LATA (Lata) isn't all digits
+      line 9: 123 on CAIXA (Caixa) doesn't have 8, 12, 13 or 14 digits
+
+    Shared barcodes (1)
+      036000291452 rings up more than one product
+        line 5: LATA (Lata)
+        line 6: CAIXA (Caixa)
+
+    Checked 2 products, at the prices in force from 2027-01-08 on: 4 problems.
+
+    """
+  expect_report(store, stdout, exit_code: 1)
+}
