@@ -1,10 +1,9 @@
 // A whole product file, with each product's code replaced by its index in `products`.
 part proofs/catalog
 
+import ./lines { is_joined_midway }
 import ./money { Centavos }
-import ./records { Count, Item, Record, Terms, Unreadable }
-
-const byte_order_mark = "\u{feff}"
+import ./records { Count, Item, Record, Terms }
 
 pub type Contents =
   | single
@@ -114,21 +113,12 @@ pub fn Catalog.regular_prices_for_one(self) -> List<Centavos?> {
 
 pub spec fn lines_of(file: [u8]) -> List<List<u8>> { file.parts('\n') }
 
-// Another export begins partway through this line, and not among the marks at its start.
-pub spec fn is_joined_midway(line: [u8]) -> Bool {
-  any at in 1..line.size { has_mark_at(line, at) and not has_mark_at(line, at - 3) }
-}
-
-pub spec fn has_mark_at(line: [u8], at: Int) -> Bool {
-  0 <= at <= line.size - 3 and line[at] == 0xef and line[at + 1] == 0xbb and line[at + 2] == 0xbf
-}
-
 // A bad line is set aside, so that one slip doesn't hide what's wrong with the rest of the store.
 pub fn parse(file: [u8]) -> Catalog {
   // Each line is listed as left out, or else it was read, and any record on it is in the catalog.
   claim every at, bytes in lines_of(file) {
     result.has_left_out(at + 1)
-      or (read_line(bytes) returns parsed
+      or (records.parse(bytes) returns parsed
         and if parsed is some(record) { result.has_record(at + 1, record) } else { true })
   }
 
@@ -154,7 +144,7 @@ fn read_lines(file: [u8]) -> (List<Entry>, List<BadLine>) {
     invariant are_in_order(entries) and every entry in entries { entry.line <= line }
 
     line += 1
-    parsed = read_line(bytes) catch e {
+    parsed = records.parse(bytes) catch e {
       bad_lines.push(BadLine { line, reason: e.reason })
       continue
     }
@@ -167,52 +157,13 @@ fn read_lines(file: [u8]) -> (List<Entry>, List<BadLine>) {
 
 spec fn is_read(entries: [Entry], bad_lines: [BadLine], line: Int, bytes: [u8]) -> Bool {
   (any bad in bad_lines { bad.line == line })
-    or (read_line(bytes) returns parsed
+    or (records.parse(bytes) returns parsed
       and not is_joined_midway(bytes)
       and if parsed is some(record) {
         any entry in entries { entry.line == line and entry.record == record }
       } else {
         true
       })
-}
-
-// Any line may begin with byte-order marks, since a file may be several exports joined together.
-// One that's further in shows that an export had no last line ending, and ran into the next.
-pub fn read_line(bytes: [u8]) -> Record? {
-  claim if is_joined_midway(bytes) { fails }
-
-  rest = bytes[leading_marks(bytes).size..]
-  prove if is_joined_midway(bytes) { rest.contains(byte_order_mark) } by {
-    prove any at in 0..rest.size { has_mark_at(rest, at) }
-  }
-
-  text = decode(rest)
-  line = text.trim()
-
-  // A stray CR is the better reason, and `records.parse` gives it.
-  if rest.contains(byte_order_mark) and not line.has('\r') {
-    fail Unreadable { reason: "a byte-order mark is in the middle of the line" }
-  }
-
-  records.parse(line)
-}
-
-pub fn leading_marks(line: [u8]) -> [u8] {
-  var size = 0
-  while line[size..].starts_with(byte_order_mark) {
-    invariant every at in 1..size {
-      if has_mark_at(line, at) { has_mark_at(line, at - 3) }
-    }
-
-    size += byte_order_mark.size
-  }
-
-  line[..size]
-}
-
-// Many Brazilian store systems still export Latin-1.
-fn decode(bytes: [u8]) -> Text {
-  if bytes.utf8() is some(text) { text } else { Text.from_latin1(bytes) }
 }
 
 fn list_products(entries: [Entry]) -> Map<Text, Listing> {

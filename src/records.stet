@@ -2,6 +2,7 @@
 import csv
 import time
 import ./days { Period }
+import ./lines { Unreadable }
 import ./money { Centavos }
 
 pub type Positive = Int where it >= 1
@@ -23,8 +24,6 @@ pub type Fact =
 // A fact about the product that has this code.
 pub data Record { code: Text, fact: Fact }
 
-pub data Unreadable { reason: Text }
-
 table Kind | layout: Str {
   single   | "single;CODE;NAME;GRAMS"
   pack     | "pack;CODE;NAME;GRAMS;COUNT;INNER_CODE"
@@ -34,10 +33,11 @@ table Kind | layout: Str {
 }
 
 // Returns none for a comment or a line with nothing in it.
-pub fn parse(line: Str) -> Record? {
-  // A lone CR may end a line, so a comment or a quoted name would swallow the records after it.
-  if line.has('\r') { fail Unreadable { reason: "a CR isn't followed by an LF" } }
-  if line.trim().starts_with("#") { return none }
+pub fn parse(bytes: [u8]) -> Record? {
+  claim if lines.is_joined_midway(bytes) { fails }
+
+  line = lines.decode(bytes)
+  if line.starts_with("#") { return none }
   cells = split_cells(line)
   word = try cells.first()
   kind = Kind.from_name(word.lower_ascii())

@@ -70,14 +70,15 @@ fn Piece.text(self) -> Str {
   }
 }
 
-test "no short line with a word in it is passed over, unless it's a comment with no CR" {
+test "no short line with a word in it is passed over, unless it's a comment with no CR inside" {
   kinds = Piece.all.size
   for size in 1..=5 {
     for choice in 0..kinds.pow(size) {
       pieces = List.filled_by(size, at => Piece.all[choice / kinds.pow(at) % kinds])
       line = pieces.map(piece => copy piece.text()).join("")
       record = parse(line) catch _ { continue }
-      is_comment = pieces.first_where(piece => piece != :space) == :hash and not line.has('\r')
+      is_comment = pieces.first_where(piece => piece is not :space | :return_key) == :hash
+        and not line.trim().has('\r')
       expect record is not none or is_comment or not (pieces.has(:word) or pieces.has(:record))
     }
   }
@@ -93,5 +94,5 @@ test "any weight, count and terms read back" (grams: Positive, count: Count, ter
 test "a price line that's written reads back" (pieces: List<Piece>, terms: Terms) {
   code = copy pieces.map(piece => copy piece.text()).join("").replace("\r", "\\").trim()
   if code.is_empty() { return }
-  expect parse(price_line(code, terms, :lf).trim()) == Record { code, fact: :price(terms) }
+  expect parse(price_line(code, terms, :lf)) == Record { code, fact: :price(terms) }
 }

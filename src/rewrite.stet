@@ -2,6 +2,7 @@
 import csv
 import ./catalog { Product }
 import ./cuts { Cut }
+import ./lines { encode_like, leading_marks }
 import ./records
 
 // A cut, and its line in the new file.
@@ -23,7 +24,7 @@ pub fn with_cuts(file: [u8], products: [Product], all_cuts: [Cut]) -> NewFile {
       continue
     }
 
-    new.bytes.extend(catalog.leading_marks(bytes))
+    new.bytes.extend(leading_marks(bytes))
     new.bytes.extend(spell(cut, products, lines, ending))
     new.changes.push(Change { line: at + 1, cut })
   }
@@ -54,10 +55,5 @@ fn finish_line(edit bytes: List<u8>, ending: csv.LineEnding) {
 // Returns the cut's line, in the encoding of its product's line.
 fn spell(cut: Cut, products: [Product], lines: [[u8]], ending: csv.LineEnding) -> List<u8> {
   product = products[cut.product]
-  text = records.price_line(product.code, cut.terms, ending)
-  if lines[product.line - 1].utf8() is not none { return text.into_bytes() }
-  latin1 = text.char_list().map(char => u8(Int(char)))
-
-  // Without the product's name, these bytes may be valid UTF-8, and would be read as another code.
-  if latin1.utf8() is none { latin1 } else { text.into_bytes() }
+  encode_like(records.price_line(product.code, cut.terms, ending), lines[product.line - 1])
 }
