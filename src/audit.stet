@@ -3,6 +3,7 @@
 part proofs/audit
 
 import ./bulk
+import ./calendar
 import ./catalog { Catalog }
 import ./days { Day, Period }
 import ./packs
@@ -104,7 +105,7 @@ fn product_has_no_rise(before: [Offer], after: [Offer], window: Period) -> Bool 
   claim if result { are_honored(before, after, window) }
 
   if before == after { return true }
-  periods = schedule.steady_periods(before + after, window)
+  periods = calendar.steady_periods(before + after, window)
   if not periods.all(period => has_no_rise_on(before, after, period.first)) { return false }
   proof first_days_speak_for_the_rest(before, after, periods, window)
   true

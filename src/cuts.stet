@@ -1,9 +1,9 @@
 // Works out the new prices that leave one family with no dearer bulk offer.
 import ./bulk
+import ./calendar
 import ./days { Day, Period }
 import ./money { Centavos }
 import ./records { Positive, Terms }
-import ./schedule
 import ./till { Offer }
 
 // A new price, and what the original file charged for its minimum quantity.
@@ -77,7 +77,7 @@ fn promotions(family: [Offer], new_regular: [Offer], window: Period, ending: End
   kept = family.filter(offer => not new_regular.any(other => takes_line_of(other, offer)))
   repriced = kept + new_regular
   var by_price = ByPrice()
-  for period in schedule.steady_periods(family, window) {
+  for period in calendar.steady_periods(family, window) {
     invariant every _, cuts in by_price { have_ending(cuts, ending) }
 
     add_promotions(edit by_price, lowered_on(repriced, period.first, ending), family, period)
@@ -88,7 +88,7 @@ fn promotions(family: [Offer], new_regular: [Offer], window: Period, ending: End
       invariant every _, cuts in by_price { have_ending(cuts, ending) }
 
       own = family.filter(offer => offer.product == product)
-      for period in schedule.steady_periods(own, later) {
+      for period in calendar.steady_periods(own, later) {
         add_promotions(edit by_price, restored_on(own, new, period.first, ending), own, period)
       }
     }

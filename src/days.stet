@@ -8,6 +8,10 @@ pub data Period { first: Day, last: Day } where first <= last
 
 pub spec fn Period.has(self, day: Int) -> Bool { @first <= day <= @last }
 
+pub spec fn is_among(day: Int, periods: [Period]) -> Bool {
+  any period in periods { period.has(day) }
+}
+
 pub fn Period.overlaps(self, other: Period) -> Bool {
   @first <= other.last and other.first <= @last
 }

@@ -1,6 +1,6 @@
 // Finds the promotions that cost more than the regular price that they replace.
+import ./calendar
 import ./days { Day, Period }
-import ./schedule
 import ./till { Offer }
 
 pub data Dearer { promotion: Offer, regular: Offer }
@@ -131,7 +131,7 @@ fn ever_lowest(rivals: [Offer], window: Period) -> Set<Offer> {
     result.has(offer) == any day in window.first..=window.last { is_lowest_on(rivals, offer, day) }
   }
 
-  periods = schedule.steady_periods(rivals, window)
+  periods = calendar.steady_periods(rivals, window)
   var found = Set<Offer>()
   for done, period in periods {
     invariant every offer in rivals {

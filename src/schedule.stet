@@ -3,7 +3,8 @@
 part proofs/schedule
 
 import ./bulk { Overcharge }
-import ./days { Day, Period }
+import ./calendar
+import ./days { Period, is_among }
 import ./till { Offer }
 
 // A run of days on which the same offers apply.
@@ -11,10 +12,6 @@ data Stretch { period: Period, overcharges: List<Overcharge> }
 
 // An overcharge and all the days on which it happens, as periods that don't touch, in order.
 pub data Dated { overcharge: Overcharge, periods: List<Period> }
-
-pub spec fn is_among(day: Int, periods: [Period]) -> Bool {
-  any period in periods { period.has(day) }
-}
 
 // It has days, all in the window, and on each of them it's true of just the quantities that it
 // gives.
@@ -212,18 +209,7 @@ fn stretches(offers: [Offer], window: Period) -> List<Stretch> {
   // A stretch's overcharges are the right ones on each of its days.
   claim every stretch in result { is_right(stretch, offers) }
 
-  var found = List<Stretch>(), first = window.first
-  loop {
-    invariant every day in window.first..first {
-      any stretch in found { stretch.period.first <= day <= stretch.period.last }
-    }
-
-    stretch = stretch_from(offers, Period { first, last: window.last })
-    last = stretch.period.last
-    found.push(stretch)
-    if last == window.last { return found }
-    first = last + 1
-  }
+  calendar.steady_periods(offers, window).map(period => stretch_over(offers, period))
 }
 
 spec fn is_right(stretch: Stretch, offers: [Offer]) -> Bool {
@@ -232,59 +218,14 @@ spec fn is_right(stretch: Stretch, offers: [Offer]) -> Bool {
   }
 }
 
-fn stretch_from(offers: [Offer], rest: Period) -> Stretch {
-  claim result.period.first == rest.first and result.period.last <= rest.last
-  claim is_right(result, offers)
+fn stretch_over(offers: [Offer], period: Period) -> Stretch {
+  proved require calendar.is_steady(offers, period)
+  claim result.period == period and is_right(result, offers)
 
-  period = Period { first: rest.first, last: last_unchanged_day(offers, rest) }
   found = bulk.overcharges_on(offers, period.first)
 
   // The same offers apply on every day of the period, so its first day speaks for the rest.
   prove every day in period.first..=period.last { bulk.are_exact(found, offers, day) }
 
   Stretch { period, overcharges: found }
-}
-
-// The same offers apply on each of its days.
-pub spec fn is_steady(offers: [Offer], period: Period) -> Bool {
-  every offer in offers {
-    every day in period.first..=period.last {
-      till.is_open(offer, day) == till.is_open(offer, period.first)
-    }
-  }
-}
-
-// Splits the window wherever a promotion starts or ends, and returns the parts in order.
-pub fn steady_periods(offers: [Offer], window: Period) -> List<Period> {
-  claim every day in window.first..=window.last { is_among(day, result) }
-  claim every period in result { window.has(period.first) and is_steady(offers, period) }
-
-  var periods = List<Period>(), first = window.first
-  loop {
-    invariant every day in window.first..first { is_among(day, periods) }
-
-    last = last_unchanged_day(offers, Period { first, last: window.last })
-    periods.push(Period { first, last })
-    if last == window.last { return periods }
-    first = last + 1
-  }
-}
-
-fn last_unchanged_day(offers: [Offer], rest: Period) -> Day {
-  claim rest.first <= result <= rest.last
-  claim every offer in offers {
-    every day in rest.first..=result { till.is_open(offer, day) == till.is_open(offer, rest.first) }
-  }
-
-  var last = rest.last
-  for offer in offers {
-    promotion = offer.promotion else continue
-    if rest.first < promotion.first {
-      last = min(last, promotion.first - 1)
-    } else if rest.first <= promotion.last {
-      last = min(last, promotion.last)
-    }
-  }
-
-  last
 }

@@ -1,6 +1,8 @@
 // The lemmas that the claims of audit.stet use.
 part of audit
 
+import ../calendar
+
 proof fn a_product_stands_alone(
   before: [Offer],
   after: [Offer],
@@ -47,10 +49,10 @@ proof fn first_days_speak_for_the_rest(
   periods: [Period],
   window: Period,
 ) {
-  require every day in window.first..=window.last { schedule.is_among(day, periods) }
+  require every day in window.first..=window.last { days.is_among(day, periods) }
   require every period in periods {
-    schedule.is_steady(before, period)
-      and schedule.is_steady(after, period)
+    calendar.is_steady(before, period)
+      and calendar.is_steady(after, period)
       and every was in before { is_honored(was, before, after, period.first) }
   }
 
