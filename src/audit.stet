@@ -65,7 +65,7 @@ pub fn passes(original: Catalog, new: Catalog, window: Period, left_alone: Set<S
     new.bad_lines.size == 0
       and new.products == original.products
       and are_fair_outside(after, window, left_alone)
-      and are_honored(before, after, Period { first: window.first, last: days.end_of_time })
+      and are_honored(before, after, window.onward())
   }
 
   before = till.offers(original, packs.reduce(original.products))
@@ -73,7 +73,7 @@ pub fn passes(original: Catalog, new: Catalog, window: Period, left_alone: Set<S
   new.bad_lines.is_empty()
     and new.products == original.products
     and is_only_dearer_in(after, window, left_alone)
-    and has_no_rise(before, after, Period { first: window.first, last: days.end_of_time })
+    and has_no_rise(before, after, window.onward())
 }
 
 fn is_only_dearer_in(offers: [Offer], window: Period, singles: Set<Size>) -> Bool {

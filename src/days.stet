@@ -29,6 +29,13 @@ pub fn parse(text: Str) -> Day? {
 // The last day in the calendar, on which a period with no end stops.
 pub const end_of_time: Day = time.Date { year: 9999, month: 12, day: 31 }.day_number()
 
+// Every day from its first on, however soon it ends.
+pub fn Period.onward(self) -> Period {
+  claim result.first == @first and every day: Day { result.has(day) == (day >= @first) }
+
+  Period { first: @first, last: end_of_time }
+}
+
 pub fn Period.days_after(self) -> Period? {
   if @last == end_of_time { none } else { Period { first: @last + 1, last: end_of_time } }
 }

@@ -47,7 +47,7 @@ fn main() -> u8 {
         io.printed() == checked.text.bytes
           and any io.Reader.read_all returned bytes { parsed == catalog.parse(bytes) }
       } else {
-        any reprice.run(_, _, _, _, _, _) returned repriced {
+        any reprice.run(_, _, _) returned repriced {
           parsed == repriced.catalog
             and any save(_, bytes) returned _ { bytes == repriced.file.bytes }
             and any report.changes(shown) returned changes {
@@ -71,7 +71,7 @@ fn main() -> u8 {
     any cli.read<Options>(_, _, _, _, _) returned options {
       options.reprice is some(new) and path == new.path()
     }
-      and any reprice.run(file, original, _, _, _, _) returned repriced {
+      and any reprice.run(file, original, _) returned repriced {
         saved == repriced.file.bytes
           and original.bad_lines.size == 0
           and original.products.size > 0
@@ -84,7 +84,7 @@ fn main() -> u8 {
   // With --nines, every new price of 9 centavos or more ends in 9.
   claim before save(_, saved) {
     any cli.read<Options>(_, _, _, _, _) returned options {
-      any reprice.run(_, _, _, _, _, _) returned repriced {
+      any reprice.run(_, _, _) returned repriced {
         saved == repriced.file.bytes and every change in repriced.file.changes {
           centavos = change.cut.terms.centavos
           if options.nines and centavos >= 9 { centavos % 10 == 9 }
@@ -121,7 +121,8 @@ fn main() -> u8 {
   var parsed = catalog.parse(file), changes = ""
   if options.reprice is some(new) and parsed.is_complete() {
     ending: Ending = if options.nines { :nine } else { :any_digit }
-    repriced = reprice.run(file, parsed, limits, window, options.max_cut, ending)
+    settings = reprice.Settings { limits, window, max_cut: options.max_cut, ending }
+    repriced = reprice.run(file, parsed, settings)
     save(new.path(), repriced.file.bytes) catch e {
       return io.report(2, "packcheck: can't write the new file: {e}")
     }

@@ -13,6 +13,8 @@ pub type Percent = Int where 0 <= it <= 100
 
 pub const default_max_cut = 30
 
+pub data Settings { limits: Limits, window: Period, max_cut: Percent, ending: Ending }
+
 // Why a family keeps its dearer offers.
 pub type Reason = is_doubted | falls_by_over(Percent) | would_be_doubted
 
@@ -28,26 +30,21 @@ pub data Repriced {
 data Plan { cuts: List<Cut>, left_alone: List<LeftAlone> }
 
 // `original` is the file's catalog, which has to be complete.
-pub fn run(
-  file: [u8],
-  original: Catalog,
-  limits: Limits,
-  window: Period,
-  max_cut: Percent,
-  ending: Ending,
-) -> Repriced {
+pub fn run(file: [u8], original: Catalog, settings: Settings) -> Repriced {
   claim result.catalog == catalog.parse(result.file.bytes)
-  claim result.passes_audit(original, window)
-  claim every change in result.file.changes { cuts.has_ending(change.cut.terms.centavos, ending) }
+  claim result.passes_audit(original, settings.window)
+  claim every change in result.file.changes {
+    cuts.has_ending(change.cut.terms.centavos, settings.ending)
+  }
 
   // From the first checked day on, nothing costs more than before, or loses its price.
   claim audit.are_honored(
     till.offers(original, packs.reduce(original.products)),
     till.offers(result.catalog, packs.reduce(result.catalog.products)),
-    Period { first: window.first, last: days.end_of_time },
+    settings.window.onward(),
   )
 
-  chosen = plan(original, limits, window, max_cut, ending)
+  chosen = plan(original, settings)
   new = rewrite.with_cuts(file, original.products, chosen.cuts)
   repriced = Repriced {
     catalog: catalog.parse(new.bytes),
@@ -55,7 +52,10 @@ pub fn run(
     left_alone: chosen.left_alone,
   }
 
-  if not repriced.passes_audit(original, window) { panic("the new prices failed their audit") }
+  if not repriced.passes_audit(original, settings.window) {
+    panic("the new prices failed their audit")
+  }
+
   repriced
 }
 
@@ -63,15 +63,10 @@ fn Repriced.passes_audit(self, original: Catalog, window: Period) -> Bool {
   audit.passes(original, @catalog, window, Set.of(@left_alone.map(family => family.single)))
 }
 
-fn plan(
-  original: Catalog,
-  limits: Limits,
-  window: Period,
-  max_cut: Percent,
-  ending: Ending,
-) -> Plan {
-  claim cuts.have_ending(result.cuts, ending)
+fn plan(original: Catalog, settings: Settings) -> Plan {
+  claim cuts.have_ending(result.cuts, settings.ending)
 
+  Settings { limits, window, max_cut, ending } = settings
   reductions = packs.reduce(original.products)
   offers = till.offers(original, reductions)
   dearer = Set.of(schedule.overcharges(offers, window).map(dated => dated.overcharge.bulk.base))

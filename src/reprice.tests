@@ -2,6 +2,16 @@ import ./fixtures { default_limits }
 
 const products = "single;CAN;Lata;370\npack;SIX;Fardo;;6;CAN"
 
+// The default settings, from January 1, 1970.
+fn settings_until(last: days.Day) -> Settings {
+  Settings {
+    limits: default_limits,
+    window: Period { first: 0, last },
+    max_cut: 30,
+    ending: :any_digit,
+  }
+}
+
 // Reprices these lines, which follow `products`, for January 1970.
 fn repriced(
   lines: [Str],
@@ -9,7 +19,7 @@ fn repriced(
   ending: Ending = :any_digit,
 ) -> Repriced {
   file = "{products}\n{lines.join("\n")}"
-  run(file, catalog.parse(file), default_limits, Period { first: 0, last: 30 }, max_cut, ending)
+  run(file, catalog.parse(file), Settings { ..settings_until(30), max_cut, ending })
 }
 
 fn Repriced.new_prices(self) -> List<Int> { @file.changes.map(change => change.cut.terms.centavos) }
@@ -95,15 +105,12 @@ test "any bytes in a code are written so that they read back" (code: List<u8>, n
   file = concat(["single;", cell, ";x", name, "\nprice;", cell, ";1;3\nprice;", cell, ";2;4"])
   parsed = catalog.parse(file)
   if not parsed.is_complete() { return }
-  expect run(file, parsed, default_limits, Period { first: 0, last: 0 }, 30, :any_digit)
-      .new_prices()
-    == [300]
+  expect run(file, parsed, settings_until(0)).new_prices() == [300]
 }
 
 test "repricing a repriced file changes nothing more" {
-  window = Period { first: 0, last: days.end_of_time }
-  once = run(example, catalog.parse(example), default_limits, window, 30, :any_digit)
+  settings = settings_until(days.end_of_time)
+  once = run(example, catalog.parse(example), settings)
   expect once.new_prices() == [299, 1950, 1740, 6960]
-  expect run(once.file.bytes, once.catalog, default_limits, window, 30, :any_digit).file.bytes
-    == once.file.bytes
+  expect run(once.file.bytes, once.catalog, settings).file.bytes == once.file.bytes
 }

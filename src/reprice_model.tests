@@ -259,8 +259,14 @@ fn expect_as_clerk(draws: [Draw], a: Date, b: Date, cut: Percent) {
   dates = List.filled_by((a - b).abs() + 1, at => min(a, b) + at)
   ending = each(Ending.all)
   for max_cut in [cut, 100] {
-    repriced =
-      reprice.run(file, catalog.parse(file), default_limits, window_of(dates), max_cut, ending)
+    settings = reprice.Settings {
+      limits: default_limits,
+      window: window_of(dates),
+      max_cut,
+      ending,
+    }
+
+    repriced = reprice.run(file, catalog.parse(file), settings)
     (new_file, sections) = clerk(tags, dates, max_cut, ending)
     expect repriced.file.bytes.utf8() == new_file
     expect report.changes(repriced) == sections
