@@ -4,10 +4,9 @@ part proofs/audit
 
 import ./bulk
 import ./calendar
-import ./catalog { Catalog }
 import ./days { Day, Period }
-import ./packs
 import ./schedule
+import ./stores { Store }
 import ./till { Offer, Tier }
 
 // Nobody overpays on a day of the window, except for the goods of these singles.
@@ -58,22 +57,18 @@ pub spec fn is_always_honored(was: Offer, before: [Offer], after: [Offer], windo
   every day in window.first..=window.last { is_honored(was, before, after, day) }
 }
 
-pub fn passes(original: Catalog, new: Catalog, window: Period, left_alone: Set<Size>) -> Bool {
+pub fn passes(original: Store, new: Store, window: Period, left_alone: Set<Size>) -> Bool {
   claim if result {
-    before = till.offers(original, packs.reduce(original.products))
-    after = till.offers(new, packs.reduce(new.products))
-    new.bad_lines.size == 0
-      and new.products == original.products
-      and are_fair_outside(after, window, left_alone)
-      and are_honored(before, after, window.onward())
+    new.catalog.bad_lines.size == 0
+      and new.catalog.products == original.catalog.products
+      and are_fair_outside(new.offers, window, left_alone)
+      and are_honored(original.offers, new.offers, window.onward())
   }
 
-  before = till.offers(original, packs.reduce(original.products))
-  after = till.offers(new, packs.reduce(new.products))
-  new.bad_lines.is_empty()
-    and new.products == original.products
-    and is_only_dearer_in(after, window, left_alone)
-    and has_no_rise(before, after, window.onward())
+  new.catalog.bad_lines.is_empty()
+    and new.catalog.products == original.catalog.products
+    and is_only_dearer_in(new.offers, window, left_alone)
+    and has_no_rise(original.offers, new.offers, window.onward())
 }
 
 fn is_only_dearer_in(offers: [Offer], window: Period, singles: Set<Size>) -> Bool {

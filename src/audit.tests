@@ -1,12 +1,12 @@
-import ./catalog as catalogs
+import ./catalog
 
 const products = "single;CAN;Lata\npack;SIX;Fardo;;6;CAN"
 
 // Audits a change from one set of lines to another, for January 8 to 20, 1970.
 fn accepts(before: Str, after: Str, left_alone: [Size] = []) -> Bool {
   passes(
-    catalogs.parse("{products}\n{before}"),
-    catalogs.parse("{products}\n{after}"),
+    Store(catalog.parse("{products}\n{before}")),
+    Store(catalog.parse("{products}\n{after}")),
     Period { first: 7, last: 19 },
     Set.of(left_alone),
   )

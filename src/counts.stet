@@ -6,6 +6,7 @@ import ./money { Centavos }
 import ./nesting
 import ./packs { Reduction }
 import ./records { Positive, Terms }
+import ./stores { Store }
 import ./till { Offer }
 
 pub const default_max_count = 1000
@@ -90,33 +91,28 @@ spec fn is_within_a_third(offer: Offer, other: Offer) -> Bool {
 }
 
 // Returns each doubt with its pack. Packs with no reduction are reported for that instead.
-pub fn doubts(
-  catalog: Catalog,
-  reductions: [Reduction?],
-  limits: Limits,
-  window: Period,
-) -> List<(Size, Doubt)> {
-  proved require packs.are_right(catalog.products, reductions)
-
+pub fn doubts(store: Store, limits: Limits, window: Period) -> List<(Size, Doubt)> {
   // A case that rings up as one bottle never goes unreported.
-  claim every pack in catalog.prices {
-    every inner in catalog.prices {
-      if rings_up_as_one(catalog, pack, inner) and reductions[pack.product] is not none {
+  claim every pack in store.catalog.prices {
+    every inner in store.catalog.prices {
+      if rings_up_as_one(store.catalog, pack, inner)
+          and store.reductions[pack.product] is not none {
         any pair in result { pair.0 == pack.product }
       }
     }
   }
 
   // Nor does a pack of three or more that does so in quantity, or on promotion.
-  claim every price in catalog.prices {
-    if sells_three_as_one(catalog, reductions, window, price) {
+  claim every price in store.catalog.prices {
+    if sells_three_as_one(store.catalog, store.reductions, window, price) {
       any pair in result { pair.0 == price.product }
     }
   }
 
   // Nor does one that sells for a third of what its goods cost in a smaller size, or less.
-  claim doubt_every_third(result, till.offers(catalog, reductions), window)
+  claim doubt_every_third(result, store.offers, window)
 
+  Store { catalog, reductions, .. } = store
   prices = catalog.regular_prices_for_one()
   var found = List<(Size, Doubt)>()
   for pack, product in catalog.products {
@@ -161,7 +157,7 @@ pub fn doubts(
     }
   }
 
-  doubt_cheap_offers(edit found, till.offers(catalog, reductions), window)
+  doubt_cheap_offers(edit found, store.offers, window)
 
   // The sort is stable, so a pack's doubts stay in the order in which they were found.
   found.sort_by(pair => pair.0)

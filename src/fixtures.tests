@@ -2,7 +2,7 @@
 import ./catalog { Catalog }
 import ./counts { Limits }
 import ./days { Day }
-import ./packs
+import ./stores { Store }
 import ./till { Offer }
 
 pub const default_limits = Limits { max_count: 1000, packaging_percent: 25 }
@@ -15,8 +15,7 @@ pub fn sound_catalog(lines: [Str]) -> Catalog {
 
 // The prices come first in the file, so their lines are numbered from 1.
 pub fn offers_of(prices: [Str], products: Str) -> List<Offer> {
-  parsed = sound_catalog(prices + [products])
-  till.offers(parsed, packs.reduce(parsed.products))
+  Store(sound_catalog(prices + [products])).offers
 }
 
 // A day of January 2027.

@@ -11,6 +11,7 @@ import ./days { Period }
 import ./records { Positive }
 import ./report
 import ./reprice
+import ./stores { Store }
 
 // Finds barcode mix-ups, implausible packs and bulk offers that cost more than loose items.
 data Options {
@@ -41,14 +42,14 @@ fn main() -> u8 {
   // Past the options, the exit code is 2 unless the file was read to its end and a report was
   // printed in full. Then it's the report's verdict. With --reprice, that's the report on the new
   // file, which has been saved, and the changes come before it.
-  claim result == 2 or cli.report called or any report.check(parsed, _, _) returned checked {
+  claim result == 2 or cli.report called or any report.check(store, _, _) returned checked {
     result == checked.verdict.exit_code and any cli.read<Options>(_, _, _, _, _) returned options {
       if options.reprice is none {
         io.printed() == checked.text.bytes
-          and any io.Reader.read_all returned bytes { parsed == catalog.parse(bytes) }
+          and any io.Reader.read_all returned bytes { store.catalog == catalog.parse(bytes) }
       } else {
         any reprice.run(_, _, _) returned repriced {
-          parsed == repriced.catalog
+          store == repriced.store
             and any save(_, bytes) returned _ { bytes == repriced.file.bytes }
             and any report.changes(shown) returned changes {
               shown == repriced and io.printed() == changes.bytes + checked.text.bytes
@@ -73,10 +74,10 @@ fn main() -> u8 {
     }
       and any reprice.run(file, original, _) returned repriced {
         saved == repriced.file.bytes
-          and original.bad_lines.size == 0
-          and original.products.size > 0
+          and original.catalog.bad_lines.size == 0
+          and original.catalog.products.size > 0
           and any io.Reader.read_all returned bytes {
-            file == bytes and original == catalog.parse(bytes)
+            file == bytes and original.catalog == catalog.parse(bytes)
           }
       }
   }
@@ -118,20 +119,20 @@ fn main() -> u8 {
 
   limits = counts.Limits { max_count: options.max_count, packaging_percent: options.packaging }
   window = Period { first, last }
-  var parsed = catalog.parse(file), changes = ""
-  if options.reprice is some(new) and parsed.is_complete() {
+  var store = Store(catalog.parse(file)), changes = ""
+  if options.reprice is some(new) and store.catalog.is_complete() {
     ending: Ending = if options.nines { :nine } else { :any_digit }
     settings = reprice.Settings { limits, window, max_cut: options.max_cut, ending }
-    repriced = reprice.run(file, parsed, settings)
+    repriced = reprice.run(file, store, settings)
     save(new.path(), repriced.file.bytes) catch e {
       return io.report(2, "packcheck: can't write the new file: {e}")
     }
 
     changes = report.changes(repriced)
-    parsed = repriced.catalog
+    store = repriced.store
   }
 
-  checked = report.check(parsed, limits, window)
+  checked = report.check(store, limits, window)
   io.with_stdout(add => add(changes + checked.text)) catch e {
     return io.report(2, "packcheck: the report is incomplete: {e}")
   }

@@ -3,10 +3,9 @@
 import ./catalog
 import ./days { Period }
 import ./fixtures { default_limits }
-import ./packs
 import ./report
 import ./schedule
-import ./till
+import ./stores { Store }
 
 table Good | base: Str | units: Int {
   can      | "can"     | 1
@@ -104,13 +103,12 @@ fn shop(tags: [Tag], date: Int) -> List<Sighting> {
   seen
 }
 
-fn load(tags: [Tag]) -> catalog.Catalog {
-  catalog.parse(tags.map(tag => tag.line() + "\n").join("") + products)
+fn load(tags: [Tag]) -> Store {
+  Store(catalog.parse(tags.map(tag => tag.line() + "\n").join("") + products))
 }
 
 fn check(tags: [Tag], first: Date, last: Date) -> List<Sighting> {
-  parsed = load(tags)
-  offers = till.offers(parsed, packs.reduce(parsed.products))
+  offers = load(tags).offers
   var seen = List<Sighting>()
   for dated in schedule.overcharges(offers, Period { first: first - 1, last: last - 1 }) {
     found = dated.overcharge

@@ -11,6 +11,7 @@ import ./packs { Reduction }
 import ./promotions { Dearer }
 import ./reprice { Repriced }
 import ./schedule { Dated }
+import ./stores { Store }
 import ./till
 
 pub table Verdict | exit_code: u8 {
@@ -52,45 +53,41 @@ pub spec fn has_no_loop(products: [Product]) -> Bool {
   every pack in 0..products.size { not nesting.contains_itself(products, pack) }
 }
 
-pub fn check(catalog: Catalog, limits: counts.Limits, window: Period) -> Report {
+pub fn check(store: Store, limits: counts.Limits, window: Period) -> Report {
   // A file that couldn't be read in full, or that came out empty, never gets a clean report.
   claim (result.verdict == :incomplete)
-    == (catalog.bad_lines.size > 0 or catalog.products.size == 0)
+    == (store.catalog.bad_lines.size > 0 or store.catalog.products.size == 0)
 
   // Any other is clean just when there's nothing wrong with it.
   claim if result.verdict != :incomplete {
-    reduced = packs.reduce(catalog.products)
     (result.verdict == :clean)
-      == (has_good_barcodes(catalog)
-        and shares_no_barcode(catalog)
-        and scans_no_case_as_single(catalog)
-        and prices_every_barcode(catalog)
-        and has_no_loop(catalog.products)
-        and (every reduction in reduced { reduction is not none })
-        and counts.doubts(catalog, reduced, limits, window).size == 0
-        and promotions.none_is_dearer(till.offers(catalog, reduced), window)
-        and schedule.are_fair(till.offers(catalog, reduced), window))
+      == (has_good_barcodes(store.catalog)
+        and shares_no_barcode(store.catalog)
+        and scans_no_case_as_single(store.catalog)
+        and prices_every_barcode(store.catalog)
+        and has_no_loop(store.catalog.products)
+        and (every reduction in store.reductions { reduction is not none })
+        and counts.doubts(store, limits, window).size == 0
+        and promotions.none_is_dearer(store.offers, window)
+        and schedule.are_fair(store.offers, window))
   }
 
   // A pack of three or more that rings up as one never gets a clean report, at any kind of price.
-  claim every price in catalog.prices {
-    if counts.sells_three_as_one(catalog, packs.reduce(catalog.products), window, price) {
+  claim every price in store.catalog.prices {
+    if counts.sells_three_as_one(store.catalog, store.reductions, window, price) {
       result.verdict != :clean
     }
   }
 
   // Nor does a pack that sells for a third of what its goods cost in a smaller size, or less.
   claim if result.verdict == :clean {
-    offers = till.offers(catalog, packs.reduce(catalog.products))
-    every offer in offers { not counts.sells_for_a_third(offers, window, offer) }
+    every offer in store.offers { not counts.sells_for_a_third(store.offers, window, offer) }
   }
 
   // Nor does a promotion that the till charges in place of a lower regular price for its minimum.
-  claim if result.verdict == :clean {
-    promotions.never_overcharge(till.offers(catalog, packs.reduce(catalog.products)), window)
-  }
+  claim if result.verdict == :clean { promotions.never_overcharge(store.offers, window) }
 
-  reductions = packs.reduce(catalog.products)
+  Store { catalog, reductions, .. } = store
   sections = [
     Section { title: "Lines that were left out", findings: bad_lines(catalog) },
     Section { title: "Bad barcodes", findings: bad_barcodes(catalog) },
@@ -105,17 +102,14 @@ pub fn check(catalog: Catalog, limits: counts.Limits, window: Period) -> Report 
       title: "Other packs that can't be priced",
       findings: unreduced_packs(catalog.products, reductions),
     },
-    Section {
-      title: "Implausible pack counts",
-      findings: doubtful_counts(catalog, reductions, limits, window),
-    },
+    Section { title: "Implausible pack counts", findings: doubtful_counts(store, limits, window) },
     Section {
       title: "Promotions dearer than the regular price",
-      findings: dearer_promotions(catalog, reductions, window),
+      findings: dearer_promotions(store, window),
     },
     Section {
       title: "Bulk offers dearer than loose items",
-      findings: dearer_offers(catalog, reductions, window),
+      findings: dearer_offers(store, window),
     },
   ]
 
@@ -246,17 +240,11 @@ fn unreduced_packs(products: [Product], reductions: [Reduction?]) -> List<Findin
   })
 }
 
-fn doubtful_counts(
-  catalog: Catalog,
-  reductions: [Reduction?],
-  limits: counts.Limits,
-  window: Period,
-) -> List<Finding> {
-  proved require packs.are_right(catalog.products, reductions)
-  claim result.size == counts.doubts(catalog, reductions, limits, window).size
+fn doubtful_counts(store: Store, limits: counts.Limits, window: Period) -> List<Finding> {
+  claim result.size == counts.doubts(store, limits, window).size
 
-  products = catalog.products
-  counts.doubts(catalog, reductions, limits, window).map(((pack, doubt)) => {
+  products = store.catalog.products
+  counts.doubts(store, limits, window).map(((pack, doubt)) => {
     reason: Text = match doubt {
       :only_one => "has a count of 1"
       :above_limit(count) => "has a count of {count}, which is over {limits.max_count}"
@@ -285,13 +273,12 @@ fn costs_as_one(count: Int, inner: Product, price: Str) -> Text {
   "holds {count} x {inner.code}, but at {price} costs no more than one"
 }
 
-fn dearer_promotions(catalog: Catalog, reductions: [Reduction?], window: Period) -> List<Finding> {
-  proved require packs.are_right(catalog.products, reductions)
-  claim (result.size == 0) == promotions.none_is_dearer(till.offers(catalog, reductions), window)
+fn dearer_promotions(store: Store, window: Period) -> List<Finding> {
+  claim (result.size == 0) == promotions.none_is_dearer(store.offers, window)
 
-  promotions.dearer(till.offers(catalog, reductions), window).map(dearer => {
+  promotions.dearer(store.offers, window).map(dearer => {
     Dearer { promotion, regular } = dearer
-    product = label(catalog.products[promotion.product])
+    product = label(store.catalog.products[promotion.product])
     price = money.format(promotion.centavos)
     against = price_on_line(regular.centavos, regular.line)
     Finding { headline: "line {promotion.line}: {product} at {price}, against {against}" }
@@ -299,17 +286,16 @@ fn dearer_promotions(catalog: Catalog, reductions: [Reduction?], window: Period)
 }
 
 // Gives one finding for each price that needs a look, with everything that undercuts it.
-fn dearer_offers(catalog: Catalog, reductions: [Reduction?], window: Period) -> List<Finding> {
-  proved require packs.are_right(catalog.products, reductions)
-  claim (result.size == 0) == schedule.are_fair(till.offers(catalog, reductions), window)
+fn dearer_offers(store: Store, window: Period) -> List<Finding> {
+  claim (result.size == 0) == schedule.are_fair(store.offers, window)
 
-  overcharges = schedule.overcharges(till.offers(catalog, reductions), window)
+  overcharges = schedule.overcharges(store.offers, window)
   overcharges.group_by(dated => dated.overcharge.bulk).map((offer, group) => {
-    product = label(catalog.products[offer.product])
+    product = label(store.catalog.products[offer.product])
     price = "{money.format(offer.centavos)} for {Int(offer.units).with_noun("unit", "units")}"
     Finding {
       headline: "line {offer.line}: {product} at {price}",
-      details: group.flat_map(dated => comparison(catalog.products, dated)),
+      details: group.flat_map(dated => comparison(store.catalog.products, dated)),
     }
   })
 }
@@ -337,7 +323,7 @@ fn comparison(products: [Product], dated: Dated) -> List<Text> {
 fn new_prices(repriced: Repriced) -> List<Finding> {
   repriced.file.changes.map(change => {
     terms = change.cut.terms
-    product = label(repriced.catalog.products[change.cut.product])
+    product = label(repriced.store.catalog.products[change.cut.product])
     price = "{money.format(terms.centavos)} buying {terms.minimum} or more"
     was = money.format(change.cut.was)
     dates = if terms.promotion is some(period) { " {period.describe()}" } else { "" }
@@ -353,7 +339,7 @@ fn families_left_alone(repriced: Repriced) -> List<Finding> {
       :would_be_doubted => "a pack would be doubted"
     }
 
-    about(repriced.catalog.products[family.single], "and its packs: {reason}")
+    about(repriced.store.catalog.products[family.single], "and its packs: {reason}")
   })
 }
 

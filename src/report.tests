@@ -7,7 +7,7 @@ const example: [u8] = embed "../examples/store.txt"
 fn findings(lines: [Str]) -> List<Text> {
   window = Period { first: january(8), last: days.end_of_time }
 
-  report = check(catalogs.parse(lines.join("\n")), default_limits, window)
+  report = check(Store(catalogs.parse(lines.join("\n"))), default_limits, window)
   text = report.text.lines()
   text[..text.size - 1].filter(line => not line.is_empty()).map(line => copy line)
 }
@@ -228,6 +228,7 @@ test "a damaged file always gets a report" (changes: List<(u16, u8)>, length: u1
   var file = copy example
   for (position, byte) in changes { file[Int(position) % example.size] = byte }
   file.truncate(example.size - Int(length) % example.size)
-  report = check(catalogs.parse(file), default_limits, Period { first: 0, last: days.end_of_time })
+  report =
+    check(Store(catalogs.parse(file)), default_limits, Period { first: 0, last: days.end_of_time })
   expect (report.verdict == :clean) == report.text.ends_with(": 0 problems.\n")
 }

@@ -1,13 +1,12 @@
 // Chooses the families to reprice, and makes the new file.
 import ./audit
-import ./catalog { Catalog, Price }
+import ./catalog { Price }
 import ./counts { Limits }
 import ./cuts { Cut, Ending }
 import ./days { Period }
-import ./packs { Reduction }
 import ./rewrite { NewFile }
 import ./schedule
-import ./till { Offer }
+import ./stores { Store }
 
 pub type Percent = Int where 0 <= it <= 100
 
@@ -23,31 +22,27 @@ pub data LeftAlone { single: Size, reason: Reason }
 
 pub data Repriced {
   file: NewFile,
-  catalog: Catalog,             // The new file, as it's read back.
+  store: Store,                 // The new file, as it's read back.
   left_alone: List<LeftAlone>,  // In the order of their lines.
 }
 
 data Plan { cuts: List<Cut>, left_alone: List<LeftAlone> }
 
-// `original` is the file's catalog, which has to be complete.
-pub fn run(file: [u8], original: Catalog, settings: Settings) -> Repriced {
-  claim result.catalog == catalog.parse(result.file.bytes)
+// `original` is read from the file, which has to be complete.
+pub fn run(file: [u8], original: Store, settings: Settings) -> Repriced {
+  claim result.store.catalog == catalog.parse(result.file.bytes)
   claim result.passes_audit(original, settings.window)
   claim every change in result.file.changes {
     cuts.has_ending(change.cut.terms.centavos, settings.ending)
   }
 
   // From the first checked day on, nothing costs more than before, or loses its price.
-  claim audit.are_honored(
-    till.offers(original, packs.reduce(original.products)),
-    till.offers(result.catalog, packs.reduce(result.catalog.products)),
-    settings.window.onward(),
-  )
+  claim audit.are_honored(original.offers, result.store.offers, settings.window.onward())
 
   chosen = plan(original, settings)
-  new = rewrite.with_cuts(file, original.products, chosen.cuts)
+  new = rewrite.with_cuts(file, original.catalog.products, chosen.cuts)
   repriced = Repriced {
-    catalog: catalog.parse(new.bytes),
+    store: Store(catalog.parse(new.bytes)),
     file: new,
     left_alone: chosen.left_alone,
   }
@@ -59,20 +54,19 @@ pub fn run(file: [u8], original: Catalog, settings: Settings) -> Repriced {
   repriced
 }
 
-fn Repriced.passes_audit(self, original: Catalog, window: Period) -> Bool {
-  audit.passes(original, @catalog, window, Set.of(@left_alone.map(family => family.single)))
+fn Repriced.passes_audit(self, original: Store, window: Period) -> Bool {
+  audit.passes(original, @store, window, Set.of(@left_alone.map(family => family.single)))
 }
 
-fn plan(original: Catalog, settings: Settings) -> Plan {
+fn plan(original: Store, settings: Settings) -> Plan {
   claim cuts.have_ending(result.cuts, settings.ending)
 
   Settings { limits, window, max_cut, ending } = settings
-  reductions = packs.reduce(original.products)
-  offers = till.offers(original, reductions)
-  dearer = Set.of(schedule.overcharges(offers, window).map(dated => dated.overcharge.bulk.base))
-  doubted = doubted_singles(original, reductions, limits, window)
+  dearer =
+    Set.of(schedule.overcharges(original.offers, window).map(dated => dated.overcharge.bulk.base))
+  doubted = doubted_singles(original, limits, window)
   var reasons = Map<Size, Reason>(), proposed = List<Cut>()
-  for single, family in offers
+  for single, family in original.offers
       .filter(offer => dearer.has(offer.base))
       .group_by(offer => offer.base) {
     if doubted.has(single) {
@@ -89,12 +83,12 @@ fn plan(original: Catalog, settings: Settings) -> Plan {
   }
 
   // A doubt depends only on its own family's prices, so all of the families can be tried at once.
-  for single in doubted_singles(with_prices(original, proposed), reductions, limits, window) {
+  for single in doubted_singles(with_prices(original, proposed), limits, window) {
     if not doubted.has(single) { reasons[single] = :would_be_doubted }
   }
 
   Plan {
-    cuts: proposed.filter(cut => not reasons.has(single_of(reductions, cut.product))),
+    cuts: proposed.filter(cut => not reasons.has(single_of(original, cut.product))),
     left_alone: reasons
       .map((single, reason) => LeftAlone { single, reason })
       .sorted_by(family => family.single),
@@ -108,26 +102,18 @@ fn is_too_deep(cut: Cut, max_cut: Percent) -> Bool {
   100 * i128(cut.was - cut.terms.centavos) > i128(cut.was) * max_cut
 }
 
-fn doubted_singles(
-  catalog: Catalog,
-  reductions: [Reduction?],
-  limits: Limits,
-  window: Period,
-) -> Set<Size> {
-  proved require packs.are_right(catalog.products, reductions)
-
-  doubts = counts.doubts(catalog, reductions, limits, window)
-  Set.of(doubts.map(((pack, _)) => single_of(reductions, pack)))
+fn doubted_singles(store: Store, limits: Limits, window: Period) -> Set<Size> {
+  Set.of(counts.doubts(store, limits, window).map(((pack, _)) => single_of(store, pack)))
 }
 
-fn single_of(reductions: [Reduction?], product: Size) -> Size {
-  reductions[product]?.base else panic("only a reduced product is doubted or repriced")
+fn single_of(store: Store, product: Size) -> Size {
+  store.reductions[product]?.base else panic("only a reduced product is doubted or repriced")
 }
 
-// The catalog as it would be after these cuts, whose lines aren't numbered yet.
-fn with_prices(original: Catalog, proposed: [Cut]) -> Catalog {
+// The store as it would be after these cuts, whose lines aren't numbered yet.
+fn with_prices(original: Store, proposed: [Cut]) -> Store {
   replaced = Set.of(proposed.filter_map(cut => cut.replaces))
-  kept = original.prices.filter(price => not replaced.has(price.line))
+  kept = original.catalog.prices.filter(price => not replaced.has(price.line))
   added = proposed.map(cut => Price { line: 0, product: cut.product, terms: cut.terms })
-  Catalog { products: original.products, prices: kept + added }
+  original.with_prices(kept + added)
 }

@@ -19,7 +19,7 @@ fn repriced(
   ending: Ending = :any_digit,
 ) -> Repriced {
   file = "{products}\n{lines.join("\n")}"
-  run(file, catalog.parse(file), Settings { ..settings_until(30), max_cut, ending })
+  run(file, Store(catalog.parse(file)), Settings { ..settings_until(30), max_cut, ending })
 }
 
 fn Repriced.new_prices(self) -> List<Int> { @file.changes.map(change => change.cut.terms.centavos) }
@@ -105,12 +105,12 @@ test "any bytes in a code are written so that they read back" (code: List<u8>, n
   file = concat(["single;", cell, ";x", name, "\nprice;", cell, ";1;3\nprice;", cell, ";2;4"])
   parsed = catalog.parse(file)
   if not parsed.is_complete() { return }
-  expect run(file, parsed, settings_until(0)).new_prices() == [300]
+  expect run(file, Store(parsed), settings_until(0)).new_prices() == [300]
 }
 
 test "repricing a repriced file changes nothing more" {
   settings = settings_until(days.end_of_time)
-  once = run(example, catalog.parse(example), settings)
+  once = run(example, Store(catalog.parse(example)), settings)
   expect once.new_prices() == [299, 1950, 1740, 6960]
-  expect run(once.file.bytes, once.catalog, settings).file.bytes == once.file.bytes
+  expect run(once.file.bytes, once.store, settings).file.bytes == once.file.bytes
 }

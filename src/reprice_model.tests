@@ -6,9 +6,9 @@ import ./counts
 import ./cuts { Ending }
 import ./days { Period }
 import ./fixtures { default_limits }
-import ./packs
 import ./report
 import ./reprice { Percent }
+import ./stores { Store }
 
 // These are in the order of their lines, which isn't that of their sizes.
 table Good | base: Str | units: Int | record: Str {
@@ -187,8 +187,8 @@ fn window_of(dates: [Int]) -> Period {
 }
 
 fn is_doubted(tags: [Tag], base: Str, dates: [Int]) -> Bool {
-  parsed = catalog.parse(file_of(tags))
-  counts.doubts(parsed, packs.reduce(parsed.products), default_limits, window_of(dates))
+  store = Store(catalog.parse(file_of(tags)))
+  counts.doubts(store, default_limits, window_of(dates))
     .any(((pack, _)) => Good.all[pack].base == base)
 }
 
@@ -266,7 +266,7 @@ fn expect_as_clerk(draws: [Draw], a: Date, b: Date, cut: Percent) {
       ending,
     }
 
-    repriced = reprice.run(file, catalog.parse(file), settings)
+    repriced = reprice.run(file, Store(catalog.parse(file)), settings)
     (new_file, sections) = clerk(tags, dates, max_cut, ending)
     expect repriced.file.bytes.utf8() == new_file
     expect report.changes(repriced) == sections

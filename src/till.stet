@@ -33,6 +33,19 @@ pub spec fn is_offer_for(offer: Offer, price: Price, reductions: [Reduction?]) -
     and offer.units == reduction.units
 }
 
+// No offer is made up or altered, and no price of a reduced product is dropped.
+pub spec fn are_offers_for(all: [Offer], prices: [Price], reductions: [Reduction?]) -> Bool {
+  (every offer in all {
+    any price in prices { is_offer_for(offer, price, reductions) }
+  })
+    and every price in prices {
+      price.product < reductions.size
+        and if reductions[price.product] is not none {
+          any offer in all { is_offer_for(offer, price, reductions) }
+        }
+    }
+}
+
 pub spec fn have_one_base_each(all: [Offer]) -> Bool {
   every a in all {
     every b in all {
@@ -49,18 +62,7 @@ pub fn offers(catalog: Catalog, reductions: [Reduction?]) -> List<Offer> {
     packs.a_loop_is_never_reduced(catalog.products, reductions, offer.product)
   }
 
-  // No offer is made up or altered, and no price of a reduced product is dropped.
-  claim every offer in result {
-    any price in catalog.prices { is_offer_for(offer, price, reductions) }
-  }
-
-  claim every price in catalog.prices {
-    price.product < reductions.size
-      and if reductions[price.product] is not none {
-        any offer in result { is_offer_for(offer, price, reductions) }
-      }
-  }
-
+  claim are_offers_for(result, catalog.prices, reductions)
   claim have_one_base_each(result)
 
   var found = List<Offer>()
