@@ -1,6 +1,6 @@
 // What the tests of several modules share.
 import ./catalog { Catalog }
-import ./counts { Limits }
+import ./doubts { Limits }
 import ./days { Day }
 import ./stores { Store }
 import ./till { Offer }

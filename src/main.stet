@@ -5,7 +5,7 @@ import system
 import time
 import zone
 import ./catalog
-import ./counts
+import ./doubts
 import ./cuts { Ending }
 import ./days { Period }
 import ./records { Positive }
@@ -18,8 +18,8 @@ data Options {
   file: cli.FileOrDash,  // the product file, or - for standard input
   from: time.Date?,  // the first day to check, if it isn't tomorrow
   until: time.Date?,  // the last day to check, if there is one
-  max_count: Positive = counts.default_max_count,  // doubt a pack count above N
-  packaging: u16 = counts.default_packaging_percent,  // how much packaging may add to a weight
+  max_count: Positive = doubts.default_max_count,  // doubt a pack count above N
+  packaging: u16 = doubts.default_packaging_percent,  // how much packaging may add to a weight
   reprice: cli.File?,  // write a copy with no dearer bulk offers to NEW, which mustn't exist
   max_cut: reprice.Percent = reprice.default_max_cut,  // how far --reprice may lower a price
   nines: Bool,  // have --reprice move each new price down to one that ends in 9
@@ -117,7 +117,7 @@ fn main() -> u8 {
     return io.report(2, "packcheck: {e}")
   }
 
-  limits = counts.Limits { max_count: options.max_count, packaging_percent: options.packaging }
+  limits = doubts.Limits { max_count: options.max_count, packaging_percent: options.packaging }
   window = Period { first, last }
   var store = Store(catalog.parse(file)), changes = ""
   if options.reprice is some(new) and store.catalog.is_complete() {

@@ -3,7 +3,7 @@ import printf
 import ./barcodes
 import ./bulk { Overcharge }
 import ./catalog { Catalog, Product }
-import ./counts
+import ./doubts
 import ./days { Period }
 import ./money { Centavos, UnitPrice }
 import ./nesting
@@ -53,7 +53,7 @@ pub spec fn has_no_loop(products: [Product]) -> Bool {
   every pack in 0..products.size { not nesting.contains_itself(products, pack) }
 }
 
-pub fn check(store: Store, limits: counts.Limits, window: Period) -> Report {
+pub fn check(store: Store, limits: doubts.Limits, window: Period) -> Report {
   // A file that couldn't be read in full, or that came out empty, never gets a clean report.
   claim (result.verdict == :incomplete)
     == (store.catalog.bad_lines.size > 0 or store.catalog.products.size == 0)
@@ -67,21 +67,21 @@ pub fn check(store: Store, limits: counts.Limits, window: Period) -> Report {
         and prices_every_barcode(store.catalog)
         and has_no_loop(store.catalog.products)
         and (every reduction in store.reductions { reduction is not none })
-        and counts.doubts(store, limits, window).size == 0
+        and doubts.find(store, limits, window).size == 0
         and promotions.none_is_dearer(store.offers, window)
         and schedule.are_fair(store.offers, window))
   }
 
   // A pack of three or more that rings up as one never gets a clean report, at any kind of price.
   claim every price in store.catalog.prices {
-    if counts.sells_three_as_one(store.catalog, store.reductions, window, price) {
+    if doubts.sells_three_as_one(store.catalog, store.reductions, window, price) {
       result.verdict != :clean
     }
   }
 
   // Nor does a pack that sells for a third of what its goods cost in a smaller size, or less.
   claim if result.verdict == :clean {
-    every offer in store.offers { not counts.sells_for_a_third(store.offers, window, offer) }
+    every offer in store.offers { not doubts.sells_for_a_third(store.offers, window, offer) }
   }
 
   // Nor does a promotion that the till charges in place of a lower regular price for its minimum.
@@ -240,11 +240,11 @@ fn unreduced_packs(products: [Product], reductions: [Reduction?]) -> List<Findin
   })
 }
 
-fn doubtful_counts(store: Store, limits: counts.Limits, window: Period) -> List<Finding> {
-  claim result.size == counts.doubts(store, limits, window).size
+fn doubtful_counts(store: Store, limits: doubts.Limits, window: Period) -> List<Finding> {
+  claim result.size == doubts.find(store, limits, window).size
 
   products = store.catalog.products
-  counts.doubts(store, limits, window).map(((pack, doubt)) => {
+  doubts.find(store, limits, window).map(((pack, doubt)) => {
     reason: Text = match doubt {
       :only_one => "has a count of 1"
       :above_limit(count) => "has a count of {count}, which is over {limits.max_count}"

@@ -1,7 +1,7 @@
 // Chooses the families to reprice, and makes the new file.
 import ./audit
 import ./catalog { Price }
-import ./counts { Limits }
+import ./doubts { Limits }
 import ./cuts { Cut, Ending }
 import ./days { Period }
 import ./rewrite { NewFile }
@@ -103,7 +103,7 @@ fn is_too_deep(cut: Cut, max_cut: Percent) -> Bool {
 }
 
 fn doubted_singles(store: Store, limits: Limits, window: Period) -> Set<Size> {
-  Set.of(counts.doubts(store, limits, window).map(((pack, _)) => single_of(store, pack)))
+  Set.of(doubts.find(store, limits, window).map(((pack, _)) => single_of(store, pack)))
 }
 
 fn single_of(store: Store, product: Size) -> Size {

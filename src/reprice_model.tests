@@ -2,7 +2,7 @@
 // a time. The clerk is written from the rules in README.md and NOTES.md, and only asks the checker
 // which packs are doubted.
 import ./catalog
-import ./counts
+import ./doubts
 import ./cuts { Ending }
 import ./days { Period }
 import ./fixtures { default_limits }
@@ -188,7 +188,7 @@ fn window_of(dates: [Int]) -> Period {
 
 fn is_doubted(tags: [Tag], base: Str, dates: [Int]) -> Bool {
   store = Store(catalog.parse(file_of(tags)))
-  counts.doubts(store, default_limits, window_of(dates))
+  doubts.find(store, default_limits, window_of(dates))
     .any(((pack, _)) => Good.all[pack].base == base)
 }
 

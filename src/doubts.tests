@@ -4,7 +4,7 @@ import ./fixtures { default_limits }
 fn doubts_in(lines: [Str]) -> List<Doubt> {
   catalog = catalogs.parse(lines.join("\n"))
   window = Period { first: 0, last: days.end_of_time }
-  doubts(Store(catalog), default_limits, window).map(((_, doubt)) => doubt)
+  find(Store(catalog), default_limits, window).map(((_, doubt)) => doubt)
 }
 
 const can = "single;CAN;Lata;100"
@@ -253,5 +253,5 @@ test "the doubts are those found by opening each pack by hand" (
   }
 
   limits = Limits { max_count: 3, packaging_percent: 50 }
-  expect doubts(Store(catalog), limits, window) == expected
+  expect find(Store(catalog), limits, window) == expected
 }

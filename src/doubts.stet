@@ -91,7 +91,7 @@ spec fn is_within_a_third(offer: Offer, other: Offer) -> Bool {
 }
 
 // Returns each doubt with its pack. Packs with no reduction are reported for that instead.
-pub fn doubts(store: Store, limits: Limits, window: Period) -> List<(Size, Doubt)> {
+pub fn find(store: Store, limits: Limits, window: Period) -> List<(Size, Doubt)> {
   // A case that rings up as one bottle never goes unreported.
   claim every pack in store.catalog.prices {
     every inner in store.catalog.prices {
