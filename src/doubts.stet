@@ -1,11 +1,11 @@
-// Finds pack counts that are hard to believe, by their size, the pack's weight or its price.
+// Finds the packs whose count, weight or prices are hard to believe.
 import ./bulk
 import ./catalog { Catalog, Price, Product, is_price_of_one }
 import ./days { Period }
 import ./money { Centavos }
 import ./nesting
 import ./packs { Reduction }
-import ./records { Positive, Terms }
+import ./records { Positive }
 import ./stores { Store }
 import ./till { Offer }
 
@@ -21,12 +21,15 @@ pub type Doubt =
   | only_one
   | above_limit(count: Int)
   | wrong_weight(Weighing)
-  | priced_as_one(count: Int, inner: Size, centavos: Centavos)
-  | offered_as_one(count: Int, inner: Size, offer: Price)  // A quantity price or a promotion.
+  | priced_as_one(offer: Offer, count: Int, inner: Size)
   | too_cheap(offer: Offer, smaller: Offer)
 
 // A pack that weighs `grams` is said to hold `count` of the product `inner`.
 pub data Weighing { grams: Positive, count: Positive, inner: Size, grams_each: Positive }
+
+spec fn is_doubted(found: [(Size, Doubt)], pack: Int) -> Bool {
+  any pair in found { pair.0 == pack }
+}
 
 // The pack costs no more than one of something that's inside it, however deep.
 spec fn rings_up_as_one(catalog: Catalog, pack: Price, inner: Price) -> Bool {
@@ -66,6 +69,18 @@ pub spec fn sells_three_as_one(
   }
 }
 
+spec fn holds_just_one(products: [Product], pack: Int) -> Bool {
+  products.get(pack) is some(product) and product.contents is :pack(1, _)
+}
+
+// It's either of the kinds above, and the pack isn't already doubted for a count of 1.
+spec fn is_sold_as_one(store: Store, window: Period, pack: Price) -> Bool {
+  store.reductions.get(pack.product) is some(some(_))
+    and not holds_just_one(store.catalog.products, pack.product)
+    and (sells_three_as_one(store.catalog, store.reductions, window, pack)
+      or any inner in store.catalog.prices { rings_up_as_one(store.catalog, pack, inner) })
+}
+
 // Per base unit, it's at most a third of the regular price for one of a smaller product in its
 // family.
 pub spec fn sells_for_a_third(offers: [Offer], window: Period, offer: Offer) -> Bool {
@@ -80,9 +95,7 @@ pub spec fn sells_for_a_third(offers: [Offer], window: Period, offer: Offer) -> 
 
 spec fn doubt_every_third(found: [(Size, Doubt)], offers: [Offer], window: Period) -> Bool {
   every offer in offers {
-    if sells_for_a_third(offers, window, offer) {
-      any pair in found { pair.0 == offer.product }
-    }
+    if sells_for_a_third(offers, window, offer) { is_doubted(found, offer.product) }
   }
 }
 
@@ -97,7 +110,7 @@ pub fn find(store: Store, limits: Limits, window: Period) -> List<(Size, Doubt)>
     every inner in store.catalog.prices {
       if rings_up_as_one(store.catalog, pack, inner)
           and store.reductions[pack.product] is not none {
-        any pair in result { pair.0 == pack.product }
+        is_doubted(result, pack.product)
       }
     }
   }
@@ -105,134 +118,124 @@ pub fn find(store: Store, limits: Limits, window: Period) -> List<(Size, Doubt)>
   // Nor does a pack of three or more that does so in quantity, or on promotion.
   claim every price in store.catalog.prices {
     if sells_three_as_one(store.catalog, store.reductions, window, price) {
-      any pair in result { pair.0 == price.product }
+      is_doubted(result, price.product)
     }
   }
 
   // Nor does one that sells for a third of what its goods cost in a smaller size, or less.
   claim doubt_every_third(result, store.offers, window)
 
-  Store { catalog, reductions, .. } = store
-  prices = catalog.regular_prices_for_one()
+  var found = about_contents(store, limits) + about_prices(store, window)
+
+  // The sort is stable, so doubts of the same rank stay in the order in which they were found.
+  found.sort_by(((pack, doubt)) => (pack, doubt.rank()))
+  found
+}
+
+// Where it comes among its pack's doubts.
+fn Doubt.rank(self) -> Int {
+  match self {
+    :only_one | :above_limit(_) | :wrong_weight(_) => 0
+    :priced_as_one(offer, _, _) if offer.is_regular_for_one() => 1
+    :priced_as_one(_, _, _) => 2
+    :too_cheap(_, _) => 3
+  }
+}
+
+fn about_contents(store: Store, limits: Limits) -> List<(Size, Doubt)> {
+  claim every pack in 0..store.reductions.size {
+    if holds_just_one(store.catalog.products, pack) and store.reductions[pack] is not none {
+      is_doubted(result, pack)
+    }
+  }
+
+  products = store.catalog.products
   var found = List<(Size, Doubt)>()
-  for pack, product in catalog.products {
-    invariant every outer in catalog.prices {
-      every inner in catalog.prices {
-        if outer.product < pack
-            and rings_up_as_one(catalog, outer, inner)
-            and reductions[outer.product] is not none {
-          any pair in found { pair.0 == outer.product }
+  for pack, product in products {
+    :pack(count, _) = product.contents else continue
+    if store.reductions[pack] is none { continue }
+    if count == 1 { found.push((pack, :only_one)) }
+    if count > limits.max_count { found.push((pack, :above_limit(count))) }
+    if weigh(products, pack) is some(weighing)
+        and not weighing.is_plausible(limits.packaging_percent) {
+      found.push((pack, :wrong_weight(weighing)))
+    }
+  }
+
+  found
+}
+
+// Gives each price at most one doubt. A price can be hard to believe even while a promotion
+// displaces it, so the till isn't asked what it would charge.
+fn about_prices(store: Store, window: Period) -> List<(Size, Doubt)> {
+  claim every price in store.catalog.prices {
+    if is_sold_as_one(store, window, price) { is_doubted(result, price.product) }
+  }
+
+  claim doubt_every_third(result, store.offers, window)
+
+  prices_for_one = store.catalog.regular_prices_for_one()
+  families = store.offers.filter(offer => offer.is_regular_for_one()).group_by(offer => offer.base)
+  var found = List<(Size, Doubt)>()
+  for done, offer in store.offers {
+    invariant every earlier in store.offers[..done] {
+      every price in store.catalog.prices {
+        if till.is_offer_for(earlier, price, store.reductions)
+            and is_sold_as_one(store, window, price) {
+          is_doubted(found, price.product)
         }
       }
     }
 
-    :pack(count, _) = product.contents else continue
-    if reductions[pack] is none { continue }
-    if count == 1 { found.push((pack, :only_one)) }
-    if count > limits.max_count { found.push((pack, :above_limit(count))) }
-    if weigh(catalog.products, pack) is some(weighing)
-        and not weighing.is_plausible(limits.packaging_percent) {
-      found.push((pack, :wrong_weight(weighing)))
+    invariant every earlier in store.offers[..done] {
+      if sells_for_a_third(store.offers, window, earlier) { is_doubted(found, earlier.product) }
     }
 
-    if count > 1
-        and prices[pack] is some(centavos)
-        and find_inside(catalog.products, pack, at => prices[at] is some(each) and centavos <= each)
-          is some((total, inner)) {
-      found.push((pack, :priced_as_one(total, inner, centavos)))
+    if not offer.applies_within(window) { continue }
+    if find_as_dear_inside(store, prices_for_one, offer) is some((count, inner)) {
+      found.push((offer.product, :priced_as_one(offer, count, inner)))
+    } else if families.get(offer.base) is some(family)
+        and three_times_dearer(family, offer) is some(smaller) {
+      found.push((offer.product, :too_cheap(offer, smaller)))
     }
   }
 
-  for done, price in catalog.prices {
-    invariant every at, other in catalog.prices {
-      if sells_three_as_one(catalog, reductions, window, other)
-          and (at < done or is_price_of_one(catalog.prices, other)) {
-        any pair in found { pair.0 == other.product }
-      }
-    }
-
-    if is_offer_within(price.terms, window)
-        and doubt_offer(catalog.products, reductions, prices, price) is some(doubt) {
-      found.push((price.product, doubt))
-    }
-  }
-
-  doubt_cheap_offers(edit found, store.offers, window)
-
-  // The sort is stable, so a pack's doubts stay in the order in which they were found.
-  found.sort_by(pair => pair.0)
   found
 }
 
-// Whether it's a quantity price, or a promotion with a day in the window. A price can be hard to
-// believe even while a promotion displaces it, so the till isn't asked what it would charge.
-fn is_offer_within(terms: Terms, window: Period) -> Bool {
-  period = terms.promotion else return terms.minimum > 1
-  period.overlaps(window)
-}
-
-// Two for the price of one is a fair offer, so it takes three or more to raise a doubt.
-fn doubt_offer(
-  products: [Product],
-  reductions: [Reduction?],
+// Looks in the offer's pack for something of which one costs as much as the whole offer. Returns
+// how many there are of which product.
+fn find_as_dear_inside(
+  store: Store,
   prices_for_one: [Centavos?],
-  offer: Price,
-) -> Doubt? {
-  claim every inner in 0..products.size {
-    if nesting.contains(products, offer.product, inner)
-        and holds_three_of(reductions, offer.product, inner)
+  offer: Offer,
+) -> (Positive, Size)? {
+  claim every inner in 0..store.catalog.products.size {
+    if nesting.contains(store.catalog.products, offer.product, inner)
+        and (if offer.is_regular_for_one() {
+          not holds_just_one(store.catalog.products, offer.product)
+        } else {
+          store.reductions[inner] is some(part) and offer.units >= 3 * part.units
+        })
         and prices_for_one.get(inner) is some(some(each))
-        and offer.terms.centavos <= each {
+        and offer.centavos <= each {
       result is not none
     }
   }
 
-  whole = try reductions[offer.product]
-  (count, inner) = try find_inside(products, offer.product, at => {
-    part = reductions[at] else panic("what a reduced pack holds is reduced")
-    whole.units / part.units >= 3
+  products = store.catalog.products
+
+  // A pack of one may cost the same as what it holds, and is doubted for its count instead.
+  if offer.is_regular_for_one() and products[offer.product].contents is :pack(1, _) { return none }
+
+  find_inside(products, offer.product, at => {
+    part = store.reductions[at] else panic("what a reduced pack holds is reduced")
+
+    // Two for the price of one is fair in a quantity price or a promotion.
+    (offer.is_regular_for_one() or offer.units / part.units >= 3)
       and prices_for_one[at] is some(each)
-      and offer.terms.centavos <= each
+      and offer.centavos <= each
   })
-
-  :offered_as_one(count, inner, offer)
-}
-
-// Adds the prices that are far below a smaller product's, apart from those that are already
-// doubted.
-fn doubt_cheap_offers(edit found: List<(Size, Doubt)>, offers: [Offer], window: Period) {
-  claim every pair in old found { found.has(pair) }
-  claim doubt_every_third(found, offers, window)
-
-  doubted = Set.of(found.filter_map(((pack, doubt)) => (pack, try doubt.terms())))
-  prices_for_one = offers
-    .filter(offer => offer.minimum == 1 and offer.promotion is none)
-    .group_by(offer => offer.base)
-
-  for done, offer in offers {
-    invariant every earlier in offers[..done] {
-      if sells_for_a_third(offers, window, earlier) {
-        any pair in found { pair.0 == earlier.product }
-      }
-    }
-
-    if offer.promotion is some(period) and not period.overlaps(window) { continue }
-    family = prices_for_one.get(offer.base) else continue
-    smaller = three_times_dearer(family, offer) else continue
-    if not doubted.has((offer.product, offer.terms())) {
-      found.push((offer.product, :too_cheap(offer, smaller)))
-    }
-  }
-}
-
-// The price that's doubted, if the doubt is about one.
-fn Doubt.terms(self) -> Terms? {
-  match self {
-    :only_one | :above_limit(_) | :wrong_weight(_) => none
-    :priced_as_one(_, _, centavos) => Terms { minimum: 1, centavos, promotion: none }
-    :offered_as_one(_, _, offer) => offer.terms
-    :too_cheap(offer, _) => offer.terms()
-  }
 }
 
 // Returns the first of the smaller products' offers that are dearest per unit, if the pack costs at

@@ -40,17 +40,19 @@ test "a pack on a loop isn't weighed" {
 
 test "a pack shouldn't cost the same as one of the things in it, even on promotion" {
   priced = "{can}\npack;SIX;;;6;CAN\nprice;CAN;1;3,50"
-  expect doubts_in([priced, "price;SIX;1;3,50"]) == [:priced_as_one(6, 0, 350)]
+  expect doubts_in([priced, "price;SIX;1;3,50"])
+    is [:priced_as_one(Offer { minimum: 1, centavos: 350, promotion: none, .. }, 6, 0)]
   expect doubts_in([priced, "price;SIX;1;3,51"]) is [:too_cheap(Offer { line: 4, .. }, _)]
   expect doubts_in([priced, "promo;SIX;1;3,50;2027-01-08;2027-01-08"])
-    is [:offered_as_one(6, 0, Price { line: 4, .. })]
+    is [:priced_as_one(Offer { line: 4, .. }, 6, 0)]
 }
 
 test "a pack is doubted for a lower price too, but only against a regular price for one" {
   priced = "{can}\npack;SIX;;;6;CAN\nprice;CAN;1;3,50"
-  expect doubts_in([priced, "price;SIX;1;3,49"]) == [:priced_as_one(6, 0, 349)]
+  expect doubts_in([priced, "price;SIX;1;3,49"])
+    is [:priced_as_one(Offer { minimum: 1, centavos: 349, promotion: none, .. }, 6, 0)]
   expect doubts_in([priced, "price;SIX;1;20", "price;SIX;2;3"])
-    is [:offered_as_one(6, 0, Price { line: 5, .. })]
+    is [:priced_as_one(Offer { line: 5, .. }, 6, 0)]
   expect doubts_in([priced, "price;SIX;1;20", "price;CAN;2;20"]) == []
   expect doubts_in([can, "pack;P;;;1;CAN", "price;CAN;1;3", "price;P;1;3"]) == [:only_one]
 }
@@ -59,7 +61,7 @@ test "an offer is doubted even if a promotion displaces it, or the price of one"
   priced = "{can}\npack;SIX;;;6;CAN\nprice;CAN;1;3,50\nprice;SIX;5;3,10"
   displacing = each("promo;SIX;5;18", "promo;CAN;1;2")
   expect doubts_in([priced, "{displacing};1970-01-01;9999-12-31"])
-    is [:offered_as_one(6, 0, Price { line: 4, .. })]
+    is [:priced_as_one(Offer { line: 4, .. }, 6, 0)]
 }
 
 test "a pack that can't be priced has no offer doubted" {
@@ -69,7 +71,8 @@ test "a pack that can't be priced has no offer doubted" {
 
 test "a case at the price of one can is doubted, even if its six-packs aren't sold" {
   priced = "{can}\npack;SIX;;;6;CAN\npack;CASE;;;4;SIX\nprice;CAN;1;3,49"
-  expect doubts_in([priced, "price;CASE;1;3,49"]) == [:priced_as_one(24, 0, 349)]
+  expect doubts_in([priced, "price;CASE;1;3,49"])
+    is [:priced_as_one(Offer { minimum: 1, centavos: 349, promotion: none, .. }, 24, 0)]
   expect doubts_in([priced, "price;CASE;1;3,50"]) is [:too_cheap(Offer { line: 5, .. }, _)]
 }
 
@@ -91,6 +94,11 @@ test "a cheap pack passes if nothing smaller in its family has a regular price f
   other = each("CAN;2;30", "TWIN;1;90", "CASE;1;900", "SALT;1;30")
   expect cheap_lines(["price;SIX;1;6", "price;{other}", "promo;CAN;1;30;2027-01-08;2027-01-08"])
     == []
+}
+
+test "a pack of one isn't priced as one, but can be too cheap" {
+  priced = "{can}\npack;SIX;;;6;CAN\npack;ONE;;;1;SIX\nprice;CAN;1;3\nprice;ONE;1;3"
+  expect doubts_in([priced]) is [:only_one, :too_cheap(Offer { line: 5, .. }, _)]
 }
 
 test "the dearest per unit is named, and of equals the one whose price comes first" {
@@ -153,7 +161,7 @@ fn open_by_hand(samples: [Sample], pack: Int) -> List<(Size, Positive)> {
   inside
 }
 
-fn doubt_by_hand(samples: [Sample], pack: Int) -> List<Doubt> {
+fn doubt_by_hand(samples: [Sample], pack: Int, own_prices: [Price]) -> List<Doubt> {
   inside = open_by_hand(samples, pack)
   (_, count) = inside.first() else return []
   var found = List<Doubt>()
@@ -171,7 +179,9 @@ fn doubt_by_hand(samples: [Sample], pack: Int) -> List<Doubt> {
   if count >= 2
       and samples[pack].reais is some(reais)
       and inside.first_where(((at, _)) => samples[at].costs_at_least(reais)) is some((at, total)) {
-    found.push(:priced_as_one(total, at, reais * 100))
+    price = own_prices.first_where(own => is_regular_for_one(own)) else panic("it has one")
+    offer = offer_by_hand(samples, price) else panic("the pack was opened")
+    found.push(:priced_as_one(Offer { ..offer, centavos: reais * 100 }, total, at))
   }
 
   found
@@ -191,7 +201,7 @@ fn doubt_offer_by_hand(samples: [Sample], price: Price) -> Doubt? {
   if is_regular_for_one(price) { return none }
   for (at, total) in open_by_hand(samples, price.product) {
     if total >= 3 and samples[at].costs_at_least(price.terms.centavos / 100) {
-      return :offered_as_one(total, at, price)
+      return :priced_as_one(try offer_by_hand(samples, price), total, at)
     }
   }
 
@@ -207,7 +217,7 @@ fn offer_by_hand(samples: [Sample], price: Price) -> Offer? {
     try open_by_hand(samples, product).last()
   }
 
-  Terms { minimum, centavos, promotion } = terms
+  records.Terms { minimum, centavos, promotion } = terms
   Offer { line, product, base, units, minimum, centavos, promotion }
 }
 
@@ -238,7 +248,7 @@ test "the doubts are those found by opening each pack by hand" (
   var expected = List<(Size, Doubt)>()
   for pack in 0..5 {
     prices = catalog.prices.filter(price => price.product == pack and applies_within(price, window))
-    var found = doubt_by_hand(samples, pack), believed = List<Price>()
+    var found = doubt_by_hand(samples, pack, prices), believed = List<Price>()
     is_priced_as_one = found.any(doubt => doubt is :priced_as_one(_, _, _))
     for price in prices {
       if doubt_offer_by_hand(samples, price) is some(doubt) {

@@ -77,7 +77,7 @@ pub fn dearer(offers: [Offer], window: Period) -> List<Dearer> {
   claim every regular in offers { has_all_above(result, offers, window, regular) }
 
   checked = offers
-    .filter(offer => offer.promotion is some(period) and period.overlaps(window))
+    .filter(offer => offer.promotion is not none and offer.applies_within(window))
     .group_by(offer => (offer.product, offer.minimum))
 
   var found = List<Dearer>()

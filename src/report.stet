@@ -5,14 +5,14 @@ import ./bulk { Overcharge }
 import ./catalog { Catalog, Product }
 import ./doubts
 import ./days { Period }
-import ./money { Centavos, UnitPrice }
+import ./money { UnitPrice }
 import ./nesting
 import ./packs { Reduction }
 import ./promotions { Dearer }
 import ./reprice { Repriced }
 import ./schedule { Dated }
 import ./stores { Store }
-import ./till
+import ./till { Offer }
 
 pub table Verdict | exit_code: u8 {
   clean           | 0
@@ -252,12 +252,17 @@ fn doubtful_counts(store: Store, limits: doubts.Limits, window: Period) -> List<
         contents = "{weighing.count} x {products[weighing.inner].code}"
         "weighs {weighing.grams} g, but {contents} weigh {weighing.contents_grams()} g"
       }
-      :priced_as_one(count, inner, centavos) =>
-        costs_as_one(count, products[inner], money.format(centavos))
-      :offered_as_one(count, inner, offer) =>
-        costs_as_one(count, products[inner], price_on_line(offer.terms.centavos, offer.line))
+      :priced_as_one(offer, count, inner) => {
+        price = if offer.is_regular_for_one() {
+          money.format(offer.centavos)
+        } else {
+          price_on_line(offer)
+        }
+
+        "holds {count} x {products[inner].code}, but at {price} costs no more than one"
+      }
       :too_cheap(offer, smaller) => {
-        price = price_on_line(offer.centavos, offer.line)
+        price = price_on_line(offer)
         other = "{products[smaller.product].code} (line {smaller.line})"
         "at {price} has at most a third of the unit price of {other}"
       }
@@ -267,11 +272,7 @@ fn doubtful_counts(store: Store, limits: doubts.Limits, window: Period) -> List<
   })
 }
 
-fn price_on_line(centavos: Centavos, line: Int) -> Text { "{money.format(centavos)} (line {line})" }
-
-fn costs_as_one(count: Int, inner: Product, price: Str) -> Text {
-  "holds {count} x {inner.code}, but at {price} costs no more than one"
-}
+fn price_on_line(offer: Offer) -> Text { "{money.format(offer.centavos)} (line {offer.line})" }
 
 fn dearer_promotions(store: Store, window: Period) -> List<Finding> {
   claim (result.size == 0) == promotions.none_is_dearer(store.offers, window)
@@ -280,7 +281,7 @@ fn dearer_promotions(store: Store, window: Period) -> List<Finding> {
     Dearer { promotion, regular } = dearer
     product = label(store.catalog.products[promotion.product])
     price = money.format(promotion.centavos)
-    against = price_on_line(regular.centavos, regular.line)
+    against = price_on_line(regular)
     Finding { headline: "line {promotion.line}: {product} at {price}, against {against}" }
   })
 }

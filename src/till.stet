@@ -4,7 +4,7 @@ import ./days { Day, Period }
 import ./money { Centavos }
 import ./nesting
 import ./packs { Reduction }
-import ./records { Positive, Terms }
+import ./records { Positive }
 
 // A price for a product that reduces to `units` of the single `base`.
 pub data Offer {
@@ -179,8 +179,14 @@ pub fn tiers(all: [Offer], day: Day) -> List<Tier> {
   found
 }
 
-pub fn Offer.terms(self) -> Terms {
-  Terms { minimum: @minimum, centavos: @centavos, promotion: @promotion }
+pub fn Offer.is_regular_for_one(self) -> Bool { @minimum == 1 and @promotion is none }
+
+pub fn Offer.applies_within(self, window: Period) -> Bool {
+  claim result == any day in window.first..=window.last { is_open(self, day) }
+
+  period = @promotion else return true
+  prove if period.overlaps(window) { is_open(self, max(period.first, window.first)) }
+  period.overlaps(window)
 }
 
 pub fn Offer.applies_on(self, day: Day) -> Bool {
