@@ -1,5 +1,6 @@
 // Finds the quantities at which buying in bulk costs more per unit than buying loose.
 import ./days { Day }
+import ./records { Positive }
 import ./till { Offer, Tier }
 
 // Buying from `least` to `most` at the bulk offer is dearer per base unit than the loose offer.
@@ -81,7 +82,7 @@ fn compare(tier: Tier, loose: Offer) -> Overcharge? {
 
   bulk = tier.offer
   if not is_looser(loose, bulk) or not is_dearer(bulk, loose) { return none }
-  least = max(bulk.minimum, quantity_to_qualify(bulk, loose))
+  least = max(bulk.minimum, quantity_to_qualify(bulk.units, loose.minimum, loose.units))
   if tier.most is some(most) and most < least { return none }
   Overcharge { bulk, loose, least, most: tier.most }
 }
@@ -97,11 +98,15 @@ pub fn is_dearer(bulk: Offer, loose: Offer) -> Bool {
 }
 
 // The fewest of the bulk product that hold enough units to earn the loose offer.
-pub fn quantity_to_qualify(bulk: Offer, loose: Offer) -> Int {
-  require loose.units <= bulk.units
-  claim (result - 1) * bulk.units < loose.minimum * loose.units <= result * bulk.units
+pub fn quantity_to_qualify(
+  bulk_units: Positive,
+  loose_minimum: Positive,
+  loose_units: Positive,
+) -> Int {
+  require loose_units <= bulk_units
+  claim (result - 1) * bulk_units < loose_minimum * loose_units <= result * bulk_units
 
-  Int((i128(loose.minimum) * loose.units - 1) / bulk.units + 1)
+  Int((i128(loose_minimum) * loose_units - 1) / bulk_units + 1)
 }
 
 // The same goods come to less at the loose offer's price. That needn't be what the till charges for

@@ -4,7 +4,7 @@ import ./calendar
 import ./days { Day, Period }
 import ./money { Centavos }
 import ./records { Positive, Terms }
-import ./till { Offer }
+import ./till { Offer, Tier }
 
 // A new price, and what the original file charged for its minimum quantity.
 pub data Cut {
@@ -13,6 +13,10 @@ pub data Cut {
   was: Centavos,          // For a promotion, this is the highest on its days.
   replaces: Int? = none,  // The line of the regular price with the same minimum, if there is one.
 }
+
+// What a product of `units` base units costs from a minimum up, while the cuts are being worked
+// out. Unlike an offer, it needn't be in the file, so it has no line and no dates.
+data Rate { product: Size, units: Positive, minimum: Positive, centavos: Centavos }
 
 // From this quantity up, a product is undercut at any price above `centavos`.
 data Ceiling { quantity: Positive, centavos: Centavos }
@@ -29,6 +33,10 @@ pub spec fn has_ending(centavos: Int, ending: Ending) -> Bool {
 
 pub spec fn have_ending(cuts: [Cut], ending: Ending) -> Bool {
   every cut in cuts { has_ending(cut.terms.centavos, ending) }
+}
+
+spec fn all_have_ending(added: ByPrice, ending: Ending) -> Bool {
+  every _, cuts in added { have_ending(cuts, ending) }
 }
 
 // Returns the highest price with this ending that's within the ceiling. The next one up may be
@@ -49,62 +57,117 @@ fn highest_within(ceiling: Centavos, ending: Ending) -> Centavos {
 pub fn for_family(family: [Offer], window: Period, ending: Ending) -> List<Cut> {
   claim have_ending(result, ending)
 
-  regular = family.filter(offer => offer.promotion is none)
-  lowered = lowered_on(regular, window.first, ending)
-  regular_cuts(regular, lowered, window.first) + promotions(family, lowered, window, ending)
-}
+  regular = till.tiers(family.filter(offer => offer.promotion is none), window.first)
+  new_regular = lower_family(regular.map(tier => Rate.of(tier.offer)), ending)
 
-fn takes_line_of(lowered: Offer, offer: Offer) -> Bool {
-  lowered.line == offer.line and lowered.minimum == offer.minimum
-}
-
-fn regular_cuts(regular: [Offer], lowered: [Offer], day: Day) -> List<Cut> {
-  tiers = till.tiers(regular, day)
-  lowered.map(offer => {
-    before = charged(tiers, offer)
-    Cut {
-      product: offer.product,
-      terms: Terms { minimum: offer.minimum, centavos: offer.centavos, promotion: none },
-      was: before.centavos,
-      replaces: if takes_line_of(offer, before) { before.line } else { none },
-    }
-  })
-}
-
-fn promotions(family: [Offer], new_regular: [Offer], window: Period, ending: Ending) -> List<Cut> {
-  claim have_ending(result, ending)
-
-  kept = family.filter(offer => not new_regular.any(other => takes_line_of(other, offer)))
-  repriced = kept + new_regular
-  var by_price = ByPrice()
-  for period in calendar.steady_periods(family, window) {
-    invariant every _, cuts in by_price { have_ending(cuts, ending) }
-
-    add_promotions(edit by_price, lowered_on(repriced, period.first, ending), family, period)
-  }
-
+  var added = ByPrice()
+  mend_checked_days(edit added, family, new_regular, window, ending)
   if window.days_after() is some(later) {
-    for product, new in new_regular.group_by(offer => offer.product) {
-      invariant every _, cuts in by_price { have_ending(cuts, ending) }
+    keep_later_bills(edit added, family, new_regular, later, ending)
+  }
 
-      own = family.filter(offer => offer.product == product)
-      for period in calendar.steady_periods(own, later) {
-        add_promotions(edit by_price, restored_on(own, new, period.first, ending), own, period)
-      }
+  new_regular.map(rate => regular_cut(rate, regular)) + added.values().flat_map(cuts => cuts)
+}
+
+fn Rate.of(offer: Offer) -> Rate {
+  Offer { product, units, minimum, centavos, .. } = offer
+  Rate { product, units, minimum, centavos }
+}
+
+// The till charges only one price for each product and minimum.
+fn Rate.competes_with(self, offer: Offer) -> Bool {
+  @product == offer.product and @minimum == offer.minimum
+}
+
+fn regular_cut(rate: Rate, original: [Tier]) -> Cut {
+  was = charged(original, rate)
+  Cut {
+    product: rate.product,
+    terms: Terms { minimum: rate.minimum, centavos: rate.centavos, promotion: none },
+    was: was.centavos,
+    replaces: if rate.competes_with(was) { was.line } else { none },
+  }
+}
+
+// Adds a promotion wherever an offer is still dearer, at the new regular prices.
+fn mend_checked_days(
+  edit added: ByPrice,
+  family: [Offer],
+  new_regular: [Rate],
+  window: Period,
+  ending: Ending,
+) {
+  proved require all_have_ending(added, ending)
+  claim all_have_ending(added, ending)
+
+  for period in calendar.steady_periods(family, window) {
+    invariant all_have_ending(added, ending)
+
+    original = till.tiers(family, period.first)
+    add_promotions(
+      edit added,
+      lower_family(in_force(original, new_regular), ending),
+      original,
+      period,
+    )
+  }
+}
+
+// One day's rates, once the new regular prices are in the file. Each replaces the regular price
+// that it competes with, but gives way to a promotion.
+fn in_force(original: [Tier], new_regular: [Rate]) -> List<Rate> {
+  var rates = copy new_regular
+  for Tier { offer, .. } in original {
+    match new_regular.find_where(rate => rate.competes_with(offer)) {
+      none => rates.push(Rate.of(offer))
+      some(at) => if offer.promotion is not none { rates[at] = Rate.of(offer) }
     }
   }
 
-  by_price.values().flat_map(cuts => cuts)
+  rates
 }
 
-fn add_promotions(edit by_price: ByPrice, prices: [Offer], original: [Offer], period: Period) {
-  if prices.is_empty() { return }
-  tiers = till.tiers(original, period.first)
-  for offer in prices {
-    Offer { product, minimum, centavos, .. } = offer
+// A new regular price takes over from a promotion with a lower minimum, which may have been
+// cheaper. This adds the promotions that undo that, on days when nothing else is mended.
+fn keep_later_bills(
+  edit added: ByPrice,
+  family: [Offer],
+  new_regular: [Rate],
+  later: Period,
+  ending: Ending,
+) {
+  proved require all_have_ending(added, ending)
+  claim all_have_ending(added, ending)
+
+  for product, rates in new_regular.group_by(rate => rate.product) {
+    invariant all_have_ending(added, ending)
+
+    own = family.filter(offer => offer.product == product)
+    for period in calendar.steady_periods(own, later) {
+      invariant all_have_ending(added, ending)
+
+      original = till.tiers(own, period.first)
+      needed = rates.filter_map(rate => restored(rate, original, ending))
+      add_promotions(edit added, needed, original, period)
+    }
+  }
+}
+
+// Returns the rate that's needed if this new regular one would raise a bill.
+fn restored(rate: Rate, original: [Tier], ending: Ending) -> Rate? {
+  claim if result is some(needed) { has_ending(needed.centavos, ending) }
+
+  was = charged(original, rate)
+  if rate.competes_with(was) or rate.centavos <= was.centavos { return none }
+  Rate { ..rate, centavos: highest_within(was.centavos, ending) }
+}
+
+fn add_promotions(edit added: ByPrice, rates: [Rate], original: [Tier], period: Period) {
+  for rate in rates {
+    Rate { product, minimum, centavos, .. } = rate
     terms = Terms { minimum, centavos, promotion: period }
-    cut = Cut { product, terms, was: charged(tiers, offer).centavos }
-    add_days(edit by_price.get_or_insert((product, minimum, centavos), []), cut)
+    cut = Cut { product, terms, was: charged(original, rate).centavos }
+    add_days(edit added.get_or_insert((product, minimum, centavos), []), cut)
   }
 }
 
@@ -121,65 +184,49 @@ fn add_days(edit cuts: List<Cut>, next: Cut) {
   }
 }
 
-// The offer that these tiers charge for the lowered offer's product and minimum.
-fn charged(tiers: [till.Tier], lowered: Offer) -> Offer {
+// The offer that these tiers charge for the rate's product and minimum.
+fn charged(tiers: [Tier], rate: Rate) -> Offer {
   tier = tiers.first_where(tier => {
-    tier.offer.product == lowered.product and tier.includes(lowered.minimum)
+    tier.offer.product == rate.product and tier.includes(rate.minimum)
   }) else panic("only a quantity that has a price is lowered")
 
   tier.offer
 }
 
-// A new regular price takes over from a promotion with a lower minimum, which may have been
-// cheaper. Returns the prices that undo that on one day.
-fn restored_on(original: [Offer], new_regular: [Offer], day: Day, ending: Ending) -> List<Offer> {
-  claim every offer in result { has_ending(offer.centavos, ending) }
+// Given one day's rates, returns the lower ones that are needed, from the smallest pack up.
+fn lower_family(take rates: List<Rate>, ending: Ending) -> List<Rate> {
+  claim every rate in result { has_ending(rate.centavos, ending) }
 
-  tiers = till.tiers(original, day)
-  new_regular.filter_map(offer => {
-    was = charged(tiers, offer)
-    if was.minimum == offer.minimum or offer.centavos <= was.centavos { return none }
-    Offer { ..offer, centavos: highest_within(was.centavos, ending) }
-  })
-}
-
-// Returns the lower prices that are needed on one day, from the smallest pack to the largest. Each
-// is the offer that it takes over from, with a new minimum and price.
-fn lowered_on(family: [Offer], day: Day, ending: Ending) -> List<Offer> {
-  claim every offer in result { has_ending(offer.centavos, ending) }
-
-  in_force =
-    till.tiers(family, day).map(tier => tier.offer).sorted_by(offer => (offer.units, offer.product))
-
-  var lowered = List<Offer>()
-  for own in in_force.chunks_by(offer => offer.product) {
-    // An offer that has been lowered can stay among these, since it undercuts nothing more.
-    smaller = smaller_than(own[0], in_force) + smaller_than(own[0], lowered)
+  rates.sort_by(rate => (rate.units, rate.product))
+  var lowered = List<Rate>()
+  for own in rates.chunks_by(rate => rate.product) {
+    // A rate that has been lowered can stay among these, since it undercuts nothing more.
+    smaller = smaller_than(own[0], rates) + smaller_than(own[0], lowered)
     lowered.append(lower_product(own, smaller, ending))
   }
 
   lowered
 }
 
-fn smaller_than(pack: Offer, offers: [Offer]) -> List<Offer> {
-  offers.filter(offer => offer.units < pack.units)
+fn smaller_than(pack: Rate, rates: [Rate]) -> List<Rate> {
+  rates.filter(rate => rate.units < pack.units)
 }
 
 // Goes up through the quantities at which one product's price or its ceiling can change.
-fn lower_product(own: [Offer], smaller: [Offer], ending: Ending) -> List<Offer> {
-  claim every offer in result { has_ending(offer.centavos, ending) }
+fn lower_product(own: [Rate], smaller: [Rate], ending: Ending) -> List<Rate> {
+  claim every rate in result { has_ending(rate.centavos, ending) }
 
   var ceilings = (own + smaller).filter_map(loose => ceiling_from(loose, own[0]))
   ceilings.sort_by(ceiling => (ceiling.quantity, ceiling.centavos))
   ceilings.dedup_by(ceiling => ceiling.quantity)
 
-  var lowered = List<Offer>(), current: Offer? = none, highest = Int.max_value()
+  var lowered = List<Rate>(), current: Rate? = none, highest = Int.max_value()
   for ceiling in ceilings {
     highest = min(highest, ceiling.centavos)
-    current = own.first_where(offer => offer.minimum == ceiling.quantity) else current
-    if current is some(offer) and offer.centavos > highest {
+    current = own.first_where(rate => rate.minimum == ceiling.quantity) else current
+    if current is some(rate) and rate.centavos > highest {
       highest = highest_within(highest, ending)  // The new price limits higher quantities too.
-      cheaper = Offer { ..offer, minimum: ceiling.quantity, centavos: highest }
+      cheaper = Rate { ..rate, minimum: ceiling.quantity, centavos: highest }
       lowered.push(cheaper)
       current = cheaper
     }
@@ -188,12 +235,12 @@ fn lower_product(own: [Offer], smaller: [Offer], ending: Ending) -> List<Offer> 
   lowered
 }
 
-// The limit that a loose offer puts on the pack's product. It's none if no price is that high.
-fn ceiling_from(loose: Offer, pack: Offer) -> Ceiling? {
+// The limit that a loose rate puts on the pack's product. It's none if no price is that high.
+fn ceiling_from(loose: Rate, pack: Rate) -> Ceiling? {
   require loose.units <= pack.units
 
   // It's the highest price in whole centavos that isn't dearer per unit, and it starts at the first
-  // quantity that holds enough to earn the loose offer.
+  // quantity that holds enough to earn the loose rate.
   claim match result {
     some(ceiling) => ceiling.centavos * loose.units <= loose.centavos * pack.units
       and (ceiling.centavos + 1) * loose.units > loose.centavos * pack.units
@@ -203,5 +250,5 @@ fn ceiling_from(loose: Offer, pack: Offer) -> Ceiling? {
   }
 
   centavos = try Centavos.of(i128(loose.centavos) * pack.units / loose.units)
-  Ceiling { quantity: bulk.quantity_to_qualify(pack, loose), centavos }
+  Ceiling { quantity: bulk.quantity_to_qualify(pack.units, loose.minimum, loose.units), centavos }
 }
