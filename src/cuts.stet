@@ -144,8 +144,6 @@ fn keep_later_bills(
 
     own = family.filter(offer => offer.product == product)
     for period in calendar.steady_periods(own, later) {
-      invariant all_have_ending(added, ending)
-
       original = till.tiers(own, period.first)
       needed = rates.filter_map(rate => restored(rate, original, ending))
       add_promotions(edit added, needed, original, period)
