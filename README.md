@@ -197,9 +197,12 @@ number of days on which they change. So 10,000 one-day promotions take under a s
 product that also has 2,000 quantity prices take about 40 seconds. Doubting a price opens its pack
 layer by layer, so 3,000 promotions on a pack that's nested 200,000 deep take about 5 seconds.
 
-Repricing 300,000 products, with 600,000 new prices, takes about 3 seconds and 600 MB. The same square
+Repricing 300,000 products, with 600,000 new prices, takes about 3 seconds and 650 MB. The same square
 applies to the new file's prices: a family that needs 1,000 new promotions on each of 500 days takes
 about 11 seconds. For a product whose prices change, the days after `--until` count too.
+
+Memory grows in the same way if most of those prices undercut each other. A single and a pack with 300
+such quantity prices each, and 300 one-day promotions, take about 3 GB.
 
 ## What's proved, and what's only tested
 ### Proved
