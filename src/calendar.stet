@@ -3,7 +3,7 @@ import ./days { Day, Period, is_among }
 import ./till { Offer }
 
 // The same offers apply on each of its days.
-pub spec fn is_steady(offers: [till.Offer], period: days.Period) -> Bool {
+pub spec fn is_steady(offers: [Offer], period: Period) -> Bool {
   every offer in offers {
     every day in period.first..=period.last {
       till.is_open(offer, day) == till.is_open(offer, period.first)
@@ -12,24 +12,24 @@ pub spec fn is_steady(offers: [till.Offer], period: days.Period) -> Bool {
 }
 
 // Splits the window wherever a promotion starts or ends, and returns the parts in order.
-pub fn steady_periods(offers: [till.Offer], window: days.Period) -> List<days.Period> {
+pub fn steady_periods(offers: [Offer], window: Period) -> List<Period> {
   claim every day in window.first..=window.last { is_among(day, result) }
   claim every period in result {
     window.has(period.first) and window.has(period.last) and is_steady(offers, period)
   }
 
-  var periods = List<days.Period>(), first = window.first
+  var periods = List<Period>(), first = window.first
   loop {
     invariant every day in window.first..first { is_among(day, periods) }
 
-    last = last_unchanged_day(offers, days.Period { first, last: window.last })
-    periods.push(days.Period { first, last })
+    last = last_unchanged_day(offers, Period { first, last: window.last })
+    periods.push(Period { first, last })
     if last == window.last { return periods }
     first = last + 1
   }
 }
 
-fn last_unchanged_day(offers: [till.Offer], rest: days.Period) -> days.Day {
+fn last_unchanged_day(offers: [Offer], rest: Period) -> Day {
   claim rest.first <= result <= rest.last
   claim every offer in offers {
     every day in rest.first..=result { till.is_open(offer, day) == till.is_open(offer, rest.first) }

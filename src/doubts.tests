@@ -1,5 +1,6 @@
 import ./catalog as catalogs
 import ./fixtures { default_limits }
+import ./records { Terms }
 
 fn doubts_in(lines: [Str]) -> List<Doubt> {
   catalog = catalogs.parse(lines.join("\n"))
@@ -217,7 +218,7 @@ fn offer_by_hand(samples: [Sample], price: Price) -> Offer? {
     try open_by_hand(samples, product).last()
   }
 
-  records.Terms { minimum, centavos, promotion } = terms
+  Terms { minimum, centavos, promotion } = terms
   Offer { line, product, base, units, minimum, centavos, promotion }
 }
 

@@ -1,7 +1,7 @@
 // What the tests of several modules share.
 import ./catalog { Catalog }
-import ./doubts { Limits }
 import ./days { Day }
+import ./doubts { Limits }
 import ./stores { Store }
 import ./till { Offer }
 

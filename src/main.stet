@@ -5,9 +5,9 @@ import system
 import time
 import zone
 import ./catalog
-import ./doubts
 import ./cuts { Ending }
 import ./days { Period }
+import ./doubts
 import ./records { Positive }
 import ./report
 import ./reprice

@@ -3,8 +3,8 @@ import printf
 import ./barcodes
 import ./bulk { Overcharge }
 import ./catalog { Catalog, Product }
-import ./doubts
 import ./days { Period }
+import ./doubts
 import ./money { UnitPrice }
 import ./nesting
 import ./packs { Reduction }

@@ -1,9 +1,9 @@
 // Chooses the families to reprice, and makes the new file.
 import ./audit
 import ./catalog { Price }
-import ./doubts { Limits }
 import ./cuts { Cut, Ending }
 import ./days { Period }
+import ./doubts { Limits }
 import ./rewrite { NewFile }
 import ./schedule
 import ./stores { Store }

@@ -2,9 +2,9 @@
 // a time. The clerk is written from the rules in README.md and NOTES.md, and only asks the checker
 // which packs are doubted.
 import ./catalog
-import ./doubts
 import ./cuts { Ending }
 import ./days { Period }
+import ./doubts
 import ./fixtures { default_limits }
 import ./report
 import ./reprice { Percent }
